@@ -1,0 +1,48 @@
+// What each visitor has yet to be sent. Only a visitor's own task writes to their socket, so their
+// lines stay in order, and a slow reader delays nobody else.
+import shared_state { Table, Tx }
+import tasks
+import ./company { Name }
+
+// A visitor who falls further behind than this is disconnected, so nobody is left with a gap.
+pub const max_outbox_size = 32 << 10
+
+const output_added = tasks.Notify.new()
+
+// If `is_last` is set, the connection ends after `text`.
+pub data Outbox { text: Text = "", is_last: Bool = false }
+
+pub type Outboxes { by_name: Table<Name, Outbox> = Table() }
+
+pub fn Outboxes.new() -> Outboxes { Outboxes {} }
+
+pub fn Outboxes.visit(edit self, edit visitor: shared_state.Visitor) {
+  @by_name.visit(edit visitor)
+}
+
+// This is woken whenever the visitor is told something.
+pub fn signal_for(name: Name) -> tasks.Notify { output_added.derive_from_text(name) }
+
+pub fn Outboxes.open(edit self, name: Name) { @by_name.put(name, Outbox {}) }
+
+pub fn Outboxes.close(edit self, name: Name) { @by_name.remove(name) }
+
+pub fn Outboxes.has_output(self, name: Name) -> Bool { not @by_name.at(name).text.is_empty() }
+
+pub fn Outboxes.collect(edit self, name: Name) -> Outbox {
+  replace(edit @by_name.at_to_edit(name), Outbox {})
+}
+
+// `message` is one or more lines, without the last newline.
+pub fn Outboxes.tell(edit self, edit tx: Tx, name: Name, message: Str) {
+  if @by_name.at(name).is_last { return }
+  edit outbox = @by_name.at_to_edit(name)
+  outbox.is_last = outbox.text.size + message.size > max_outbox_size
+  outbox.text.add(if outbox.is_last { "You fell too far behind. Come again!" } else { message })
+  outbox.text.add("\n")
+  tx.wake_all(signal_for(name))
+}
+
+pub fn Outboxes.tell_everyone(edit self, edit tx: Tx, message: Str) {
+  for name in @by_name.keys() { @tell(edit tx, name, message) }
+}

@@ -1,0 +1,105 @@
+// Handles one connection: it asks for a name, and then passes lines between the visitor and the
+// room.
+import net
+import shared_state
+import tasks
+import server/listener
+import ./commands { Command }
+import ./company { Name }
+import ./outboxes
+import ./room { Room, Shared }
+import ./refusal
+
+const max_line_size = 512
+const max_visitors = 256
+
+pub const options: listener.Options = listener.Options {
+  max_connections: max_visitors,
+  files_per_connection: 0,
+  memory_per_connection: 20_480 + 2 * outboxes.max_outbox_size,
+  shutdown_timeout: 4s,
+  limits: tasks.Limits { cpu: :per_slice(10s), memory: 32 << 20 },
+}
+
+// However the connection ends, even in a panic, this is dropped, and the visitor leaves the room.
+unique type Presence { name: Name } cleanup depart(name)
+
+fn depart(name: Name) {
+  shared_state.change(Shared, (room, tx) => room.depart(edit tx, name))
+}
+
+pub fn handle_connection(edit connection: listener.Connection) {
+  presence = admit(edit connection) else return
+  name = presence.name
+  connection.read_timeout = 10m
+  connection.idle_timeout = forever  // A visitor may only listen.
+  loop {
+    outbox = shared_state.change(Shared, (room, _) => room.outboxes.collect(name))
+    connection.send(outbox.text)
+    if outbox.is_last { return }
+
+    connection.mark_idle()
+    line = connection.read_line_or(
+      max_line_size,
+      outboxes.signal_for(name),
+      () => shared_state.read(Shared, room => room.outboxes.has_output(name)),
+    ) else continue
+    if line.trim().is_empty() { continue }
+
+    {
+      command = commands.parse(line)
+      if command is :quit { return connection.send("Go well.\n") }
+      run(name, command)
+    } catch refusal.Refusal(reason) {
+      reply(name, _ => "! {reason.explanation()}")
+    }
+  }
+}
+
+// Asks until the visitor gives a name that's free. A line that isn't a name at all ends the
+// connection, since the client may be speaking some other protocol.
+fn admit(edit connection: listener.Connection) -> Presence? {
+  connection.send("This is the Hollow Square. What's your name?\n")
+  loop {
+    connection.mark_idle()
+    name = commands.parse_name(connection.read_line(max_line_size)) else {
+      connection.send("! A name is 1 to {company.max_name_size} letters (a to z) or digits.\n")
+      return none
+    }
+
+    shared_state.change(Shared, (room, tx) => room.arrive(edit tx, name)) catch reason {
+      connection.send("! {reason.explanation()}\n")
+      continue
+    }
+
+    return Presence { name }
+  }
+}
+
+fn run(name: Name, command: Command) {
+  match command {
+    :help => reply(name, _ => commands.help)
+    :who => reply(name, room => room.company.visitors.map(visitor => visitor.name).join(", "))
+    :quit => {}
+  }
+}
+
+// A reply goes through the outbox too, so it keeps its place among the room's other lines.
+fn reply(name: Name, compose: pure fn(Room) -> Text) {
+  shared_state.change(Shared, (room, tx) => {
+    message = compose(room)
+    room.outboxes.tell(edit tx, name, message)
+  })
+}
+
+pub fn send_goodbye(socket: net.Conn, reason: listener.EndReason) {
+  message = match reason {
+    :full => "! The room is full. Try again later.\n"
+    :too_long => "! That line is too long.\n"
+    :idle => "! You took too long to answer.\n"
+    :draining => "The singing is over for now.\n"
+    :stopped(_) | :closed | :aborted => return
+  }
+
+  _ = Net.write(socket, message)
+}
