@@ -1,0 +1,67 @@
+// How stand-ins judge what they might sing. Each judgment is a cost, and lower is better.
+import ./pitch { Pitch }
+import ./score { Parts, Section }
+
+pub const strongest = 10
+
+pub type Liking = Int where 0 <= it <= strongest
+
+// `open` is the liking for bare fifths and octaves over chords with a third in them. `steps` is the
+// liking for moving to a neighboring note over leaping.
+pub data Taste { open: Liking, steps: Liking }
+
+pub const customary = Taste { open: 7, steps: 7 }
+
+// This outweighs all the other costs of a note, so a stand-in never clashes if it has a choice.
+const clash_cost = 10_000
+
+pub fn is_clash(one: Pitch, other: Pitch) -> Bool {
+  pitch.interval(one, other) is 1 | 2 | 6 | 10 | 11
+}
+
+// A sixth counts too, since it's a third turned over.
+pub fn is_third(one: Pitch, other: Pitch) -> Bool { pitch.interval(one, other) is 3 | 4 | 8 | 9 }
+
+// A section that's silent has none.
+pub fn Taste.chord_cost(self, sounding: Parts<Pitch?>) -> Int {
+  var cost = 0, has_third = false, is_one_note = true
+  for index, upper_section in Section.all {
+    upper = sounding.at(upper_section) else continue
+    for lower_section in Section.all[index + 1..] {
+      lower = sounding.at(lower_section) else continue
+      if is_clash(upper, lower) { cost += clash_cost }
+      if is_third(upper, lower) { has_third = true }
+      if pitch.interval(upper, lower) != 0 { is_one_note = false }
+      if upper == lower { cost += 4 }
+
+      // The upper parts cross freely in this music, but the bass holds the chord up.
+      if lower_section is :bass {
+        if upper < lower { cost += 40 }
+        if pitch.interval(upper, lower) == 5 { cost += 12 }
+      }
+    }
+  }
+
+  if is_one_note { cost += 30 }
+  cost + 4 * if has_third { @open } else { strongest - @open }
+}
+
+pub fn Taste.move_cost(self, from: Pitch, to: Pitch) -> Int {
+  distance = (to - from).abs()
+  is_awkward = distance > pitch.octave or (distance > 1 and is_clash(from, to))
+  if is_awkward { return 60 + 8 * distance }
+  match distance {
+    0 => 10  // A part that stays on one note is dull to sing.
+    1 => strongest - @steps
+    else => distance + @steps * (distance - 1)
+  }
+}
+
+// A verse begins and ends at home, on a chord of C with C in the bass.
+pub fn cadence_cost(section: Section, sung: Pitch) -> Int {
+  match pitch.letter(sung) {
+    :c => 0
+    :e | :g => if section is :bass { 60 } else { 0 }
+    :d | :f | :a | :b => 80
+  }
+}

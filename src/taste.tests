@@ -1,0 +1,27 @@
+fn note(name: Str) -> Pitch { pitch.from_name(name) else panic("not a note") }
+
+fn chord(names: Str) -> Parts<Pitch?> {
+  words = names.words().list()
+  score.parts_by(section => pitch.from_name(words[Int(section)]))
+}
+
+test "a liking for open chords decides between a bare fifth and a triad" {
+  bare = chord("C5 G4 C4 C3")
+  triad = chord("G4 E4 C4 C3")
+  open = Taste { open: 10, steps: 5 }
+  full = Taste { open: 0, steps: 5 }
+  expect open.chord_cost(bare) < open.chord_cost(triad)
+  expect full.chord_cost(triad) < full.chord_cost(bare)
+}
+
+test "a liking for steps decides between a step and a leap" {
+  smooth = Taste { open: 5, steps: 10 }
+  bold = Taste { open: 5, steps: 0 }
+  expect smooth.move_cost(note("C4"), note("D4")) < smooth.move_cost(note("C4"), note("E4"))
+  expect bold.move_cost(note("C4"), note("G4")) < bold.move_cost(note("C4"), note("D4"))
+}
+
+test "no taste prefers a clash, or a leap of a tritone" (taste: Taste) {
+  expect taste.chord_cost(chord("C3 C3 - C4")) < taste.chord_cost(chord("G4 D4 C4 -"))
+  expect taste.move_cost(note("F4"), note("C5")) < taste.move_cost(note("F4"), note("B4"))
+}
