@@ -1,0 +1,85 @@
+// The song as it circles: the verse that's being sung, and the draft of the next one. Edits go into
+// the draft, and only the turn of a verse makes music of it.
+import ./refusal { Refusal }
+import ./score { Chord, Note, Parts, Section, Sketch }
+import ./stand_ins
+import ./taste { Taste }
+
+pub data Verse { number: Int, chords: List<Chord> }
+
+pub type Song {
+  pub readonly verse: Verse,
+  pub readonly beat: Int = 0,  // the one that's sounding, counted from 0
+  pub readonly draft: List<Sketch>,
+}
+  claim 0 <= @beat < @verse.chords.size and @draft.size > 0
+  claim stand_ins.is_within_ranges(@verse.chords)
+
+  // Nothing changes a verse until its last beat has been sung.
+  claim every method {
+    @verse == old @verse or (old @is_on_last_beat() and @beat == 0)
+  }
+
+pub fn Song.new() -> Song {
+  draft = score.opening_tune()
+  if draft.is_empty() { panic("the opening tune has notes") }
+  chords = stand_ins.harmonize(draft, score.parts_by(_ => false), taste.customary, 1)
+  Song { verse: Verse { number: 1, chords }, draft: chords.map(sketch_of) }
+}
+
+fn sketch_of(chord: Chord) -> Sketch { score.parts_by(section => some(chord.at(section))) }
+
+pub fn Song.is_on_last_beat(self) -> Bool { @beat == @verse.chords.size - 1 }
+
+// Puts notes in one section of the draft, from beat `first` on. A none leaves a gap for the
+// stand-in.
+pub fn Song.write(edit self, section: Section, first: Size, notes: [Note?]) {
+  claim @verse == old @verse and @beat == old @beat and @draft.size == old @draft.size
+  claim succeeds == (first + notes.size <= @draft.size)
+
+  // The notes land where they were aimed, and nothing else moves.
+  claim every beat in 0..@draft.size {
+    every part: Section {
+      is_aimed_at = succeeds and part == section and first <= beat < first + notes.size
+      @draft[beat].at(part)
+        == if is_aimed_at { notes[beat - first] } else { (old @draft)[beat].at(part) }
+    }
+  }
+
+  if first + notes.size > @draft.size { fail Refusal.past_the_end(@draft.size) }
+  for offset, note in notes {
+    invariant every beat in 0..@draft.size {
+      every part: Section {
+        is_done = part == section and first <= beat < first + offset
+        @draft[beat].at(part)
+          == if is_done { notes[beat - first] } else { (old @draft)[beat].at(part) }
+      }
+    }
+
+    @draft[first + offset].at(section) = note
+  }
+}
+
+// Moves on by a beat. Stand-ins keep out of the sections that are `occupied`, except to fill gaps.
+pub fn Song.advance(edit self, occupied: Parts<Bool>, liked: Taste) {
+  // The next verse has all that people wrote, and it stays in the draft for the verses after that.
+  claim if old @is_on_last_beat() {
+    @beat == 0
+      and @verse.number == old @verse.number + 1
+      and stand_ins.keeps_writing(old @draft, @verse.chords)
+      and stand_ins.keeps_writing(@draft, @verse.chords)
+  } else {
+    @beat == old @beat + 1 and @verse == old @verse and @draft == old @draft
+  }
+
+  if not @is_on_last_beat() {
+    @beat += 1
+    return
+  }
+
+  number = @verse.number + 1
+  chords = stand_ins.harmonize(@draft, occupied, liked, seed: number)
+  @draft = chords.map(sketch_of)
+  @verse = Verse { number, chords }
+  @beat = 0
+}

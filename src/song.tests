@@ -1,0 +1,46 @@
+import ./pitch
+
+const nobody = score.parts_by(_ => false)
+const high_c = Note.written(pitch.of(:c, 6))
+
+fn Song.finish_verse(edit self, occupied: Parts<Bool> = nobody) {
+  loop {
+    @advance(occupied, taste.customary)
+    if @beat == 0 { return }
+  }
+}
+
+test "edits wait for the next verse, and then stay" {
+  var song = Song()
+  opening = song.verse
+  song.write(:alto, 14, [high_c, Note.rest])
+  song.write(:bass, 0, [high_c])
+  for _ in 1..16 {
+    song.advance(nobody, taste.customary)
+    expect song.verse == opening
+  }
+
+  for number in 2..5 {
+    song.finish_verse()
+    chords = song.verse.chords
+    expect song.verse.number == number
+    expect chords[0].bass == high_c and chords[14].alto == high_c and chords[15].alto is :rest
+  }
+}
+
+test "a line that runs past the end is refused whole" {
+  var song = Song()
+  expect song.write(:alto, 15, [high_c, high_c]) fails :past_the_end(16)
+  expect song.draft == Song().draft
+}
+
+test "in an occupied section, the stand-in fills a gap and leaves the rest" {
+  var song = Song()
+  before = song.verse.chords.map(chord => chord.alto)
+  song.write(:alto, 0, [high_c])
+  song.finish_verse(Parts { ..nobody, alto: true })
+  song.write(:alto, 0, [none])
+  song.finish_verse(Parts { ..nobody, alto: true })
+  after = song.verse.chords.map(chord => chord.alto)
+  expect after[0] is :supplied(_) and after[1..] == before[1..]
+}
