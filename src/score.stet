@@ -51,6 +51,8 @@ pub type Sketch = Parts<Note?>
 
 pub const blank: Sketch = Parts { treble: none, alto: none, tenor: none, bass: none }
 
+pub fn sketch_of(chord: Chord) -> Sketch { parts_by(section => some(chord.at(section))) }
+
 // The first and last lines of Old Hundred (Genevan Psalter, 1551). The tenor has the tune, as it
 // does in the shape-note books.
 pub fn opening_tune() -> List<Sketch> {

@@ -24,10 +24,8 @@ pub fn Song.new() -> Song {
   draft = score.opening_tune()
   if draft.is_empty() { panic("the opening tune has notes") }
   chords = stand_ins.harmonize(draft, score.parts_by(_ => false), taste.customary, 1)
-  Song { verse: Verse { number: 1, chords }, draft: chords.map(sketch_of) }
+  Song { verse: Verse { number: 1, chords }, draft: chords.map(score.sketch_of) }
 }
-
-fn sketch_of(chord: Chord) -> Sketch { score.parts_by(section => some(chord.at(section))) }
 
 pub fn Song.is_on_last_beat(self) -> Bool { @beat == @verse.chords.size - 1 }
 
@@ -79,7 +77,7 @@ pub fn Song.advance(edit self, occupied: Parts<Bool>, liked: Taste) {
 
   number = @verse.number + 1
   chords = stand_ins.harmonize(@draft, occupied, liked, seed: number)
-  @draft = chords.map(sketch_of)
+  @draft = chords.map(score.sketch_of)
   @verse = Verse { number, chords }
   @beat = 0
 }

@@ -65,7 +65,7 @@ test "stand-ins never clash with a lone tune, however wild" (
 
 test "a held section keeps its notes while the others move" {
   first = harmonize(score.opening_tune(), nobody, Taste { open: 10, steps: 10 }, 1)
-  draft: List<Sketch> = first.map(chord => score.parts_by(section => some(chord.at(section))))
+  draft = first.map(score.sketch_of)
   second = harmonize(draft, Parts { ..nobody, alto: true }, Taste { open: 0, steps: 0 }, 2)
   expect part(second, :alto) == part(first, :alto)
   expect part(second, :treble) != part(first, :treble)

@@ -1,0 +1,56 @@
+// Turns music into lines of text that fit in 80 columns.
+import ./pitch { Pitch }
+import ./score { Note, Section, Sketch }
+import ./song { Verse }
+
+const label_width = 8
+const beats_per_row = 8
+
+// These are the widths of a note and the space after it, in a beat's line and in a score.
+const beat_column_width = 12
+const score_column_width = 9
+
+// A person's notes are in capitals.
+fn note_text(note: Note?) -> Text {
+  match note {
+    some(:supplied(sung)) => shaped(sung, pitch.syllable(sung).name)
+    some(:written(sung)) => shaped(sung, pitch.syllable(sung).name.upper_ascii())
+    some(:rest) => " -"
+    none => " ?"
+  }
+}
+
+fn shaped(sung: Pitch, syllable: Str) -> Text {
+  "{pitch.syllable(sung).shape}{syllable.pad_end(3)} {pitch.name(sung)}"
+}
+
+fn row(label: Str, cells: [Text], width: Size) -> Text {
+  line = "{label} ".pad_end(label_width) + cells.map(cell => cell.pad_end(width)).join("")
+  line.trim_end()
+}
+
+// This goes above the lines of a verse's beats.
+pub fn column_names() -> Text {
+  row("", Section.all.map(section => "{section.name}"), beat_column_width)
+}
+
+pub fn beat_line(verse: Verse, beat: Int) -> Text {
+  notes = Section.all.map(section => note_text(verse.chords[beat].at(section)))
+  row("{verse.number}.{(beat + 1).zero_pad(2)}", notes, beat_column_width)
+}
+
+// Lays out the four parts one above another, as a tunebook does.
+pub fn full_score(heading: Str, beats: [Sketch]) -> Text {
+  var lines: List<Text> = [heading]
+  for index, chunk in beats.chunks(beats_per_row).list() {
+    numbers = List.filled_by(chunk.size, at => " {index * beats_per_row + at + 1}")
+    lines.push(row("", numbers, score_column_width))
+    for section in Section.all {
+      lines.push(
+        row(section.name, chunk.map(beat => note_text(beat.at(section))), score_column_width)
+      )
+    }
+  }
+
+  lines.join("\n")
+}
