@@ -7,7 +7,10 @@ pub const max_name_size = 16
 pub type Name = Text
   where 1 <= it.size <= max_name_size and it.bytes.all(byte => byte is 'a'..='z' | '0'..='9')
 
-pub data Visitor { name: Name }
+pub data Visitor {
+  name: Name,
+  is_listening: Bool = true,  // whether they're sent each beat
+}
 
 pub type Company { pub readonly visitors: List<Visitor> = [] }
 
@@ -19,3 +22,12 @@ pub fn Company.arrive(edit self, name: Name) {
 }
 
 pub fn Company.depart(edit self, name: Name) { @visitors.retain(visitor => visitor.name != name) }
+
+fn Company.position(self, name: Name) -> Size {
+  @visitors.find_where(visitor => visitor.name == name)
+    else panic("a visitor is here until they depart")
+}
+
+pub fn Company.set_listening(edit self, name: Name, is_listening: Bool) {
+  @visitors[@position(name)].is_listening = is_listening
+}

@@ -54,3 +54,7 @@ pub fn full_score(heading: Str, beats: [Sketch]) -> Text {
 
   lines.join("\n")
 }
+
+pub fn verse_score(verse: Verse) -> Text {
+  full_score("Verse {verse.number}", verse.chords.map(score.sketch_of))
+}

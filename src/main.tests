@@ -1,18 +1,28 @@
 // These tests run the real main on a simulated network and clock.
 import tasks
-import server/scenarios { checkpoint, close, send_sigterm, wait, write_bytes }
+import server/scenarios { checkpoint, close, send_sigterm, wait, write_bytes, write_bytes_until }
+import ./score
 
 with scenarios
 
 const greeting = "This is the Hollow Square. What's your name?"
 
+// The beats are slow, so that a test can say a good deal within one verse.
+const beat_length = 5s
+
 fn with_server(scenario: fn()) {
-  scenarios.run(main, settings: ["--listen", "127.0.0.1:8090"], scenario)
+  scenarios.run(main, settings: ["--listen", "127.0.0.1:8090", "--beat", "{beat_length}"], scenario)
 }
 
-// Sends text on the named connection, which stays open, and returns the lines that have arrived.
+fn lines_of(reply: scenarios.Reply) -> List<Text> {
+  reply.bytes().utf8_lossy().lines().map(line => "{line}")
+}
+
+fn is_beat(line: Str) -> Bool { line.cut('.').0.to_u64() is not none }
+
+// Sends text on the named connection, which stays open, and returns what has arrived, except beats.
 fn exchange(connection: Str, text: Str) -> List<Text> {
-  write_bytes(connection, text, 200ms).bytes().utf8_lossy().lines().map(line => "{line}")
+  lines_of(write_bytes(connection, text, 200ms)).filter(line => not is_beat(line))
 }
 
 fn receive(connection: Str) -> List<Text> { exchange(connection, "") }
@@ -24,6 +34,28 @@ fn say(connection: Str, line: Str) -> List<Text> {
 }
 
 fn enter(name: Str) { expect say(name, name)[0].starts_with("Welcome, {name}.") }
+
+// Returns every line that arrives, up to the one that has `text`.
+fn hear_until(connection: Str, text: Str) -> List<Text> {
+  reply = write_bytes_until(connection, "", 10m, heard => heard.bytes().contains(text))
+  expect reply.bytes().contains(text)
+  lines_of(reply)
+}
+
+// Listens to the end of a verse, and returns its beats.
+fn hear_verse(connection: Str, number: Int, beats: Int = 16) -> List<Text> {
+  heard = hear_until(connection, "{number}.{beats.zero_pad(2)} ")
+  heard.filter(line => line.starts_with("{number}."))
+}
+
+// Returns what one section sings in the lines of some beats, as in "◣FA  C4".
+fn sung_by(section: score.Section, beats: [Text]) -> List<Text> {
+  beats.map(line => {
+    column =
+      line.pad_end(56).char_list()[8 + 12 * Int(section)..][..12].map(char => "{char}").join("")
+    "{column.trim()}"
+  })
+}
 
 // ## Coming and going
 
@@ -73,5 +105,40 @@ test "a visitor may listen in silence, and doesn't hold up a shutdown" {
     expect since.exit_codes() == [0]
     expect checkpoint().at - since.at < 1000
     expect receive("ann").last() == "The singing is over for now."
+  })
+}
+
+// ## Singing
+
+test "the tune circles, a beat at a time" {
+  with_server(() => {
+    enter("ann")
+    _ = hear_verse("ann", 1)
+    since = checkpoint()
+    heard = hear_until("ann", "2.16 ")
+    expect ((checkpoint().at - since.at) - (beat_length * 16).ms()).abs() < 100
+    expect heard[0].starts_with("~ Verse 2, 16 beats")
+    expect heard[1] == "        treble      alto        tenor       bass"
+    expect sung_by(:tenor, heard[2..6]) == ["◣FA  C4", "◣FA  C4", "◆MI  B3", "■LA  A3"]
+    expect sung_by(:tenor, hear_verse("ann", 3)) == sung_by(:tenor, heard[2..])
+  })
+}
+
+test "a hushed visitor is told only of each new verse" {
+  with_server(() => {
+    enter("ann")
+    expect say("ann", "hush") == ["The singing goes on without you. Type listen to hear it."]
+    expect hear_until("ann", "Verse 2") == ["~ Verse 2, 16 beats"]
+    expect say("ann", "show")[0] == "Verse 2"
+    _ = say("ann", "listen")
+    expect hear_verse("ann", 2).size == 15
+  })
+}
+
+test "a beat that's too short or too long is refused" {
+  with_server(() => {
+    expect scenarios.run_command(
+      "--listen 127.0.0.1:8091 --beat {each("0s", "9ms", "61s")}"
+    ).exit_code == 2
   })
 }

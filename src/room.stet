@@ -1,28 +1,79 @@
 // The state that all connections share. Each change tells the visitors about itself before it
 // commits, so they all hear of changes in the same order.
 import shared_state { SharedState, Tx }
+import ./commands { Request }
 import ./company { Company, Name }
+import ./display
 import ./outboxes { Outboxes }
+import ./score
+import ./song { Song }
+import ./taste
 
 pub shared port Shared = SharedState<Room>
 
-pub type Room { pub readonly company: Company = Company(), pub outboxes: Outboxes = Outboxes() }
+pub type Room { song: Song, company: Company = Company(), pub outboxes: Outboxes = Outboxes() }
 
 fn Room.visit_tables(edit self, edit visitor: shared_state.Visitor) {
   @outboxes.visit(edit visitor)
 }
 
-pub fn new() -> SharedState<Room> { shared_state.new(Room {}, Room.visit_tables) }
+pub fn new() -> SharedState<Room> { shared_state.new(Room { song: Song() }, Room.visit_tables) }
+
+// ## Coming and going
 
 pub fn Room.arrive(edit self, edit tx: Tx, name: Name) {
   @company.arrive(name)
   @outboxes.tell_everyone(edit tx, "* {name} comes in.")
   @outboxes.open(name)
   @outboxes.tell(edit tx, name, "Welcome, {name}. Type help to see what you can do.")
+  @outboxes.tell(edit tx, name, "{@verse_heading()}\n{display.column_names()}")
 }
 
 pub fn Room.depart(edit self, edit tx: Tx, name: Name) {
   @company.depart(name)
   @outboxes.close(name)
   @outboxes.tell_everyone(edit tx, "* {name} goes home.")
+}
+
+// ## Singing
+
+pub fn Room.sing_beat(edit self, edit tx: Tx) {
+  @song.advance(score.parts_by(_ => false), taste.customary)
+  if @song.beat == 0 {
+    @outboxes.tell_everyone(edit tx, @verse_heading())
+    @tell_listeners(edit tx, display.column_names())
+  }
+
+  @tell_listeners(edit tx, display.beat_line(@song.verse, @song.beat))
+}
+
+fn Room.verse_heading(self) -> Text {
+  "~ Verse {@song.verse.number}, {@song.verse.chords.size} beats"
+}
+
+fn Room.tell_listeners(edit self, edit tx: Tx, message: Str) {
+  for visitor in @company.visitors {
+    if visitor.is_listening { @outboxes.tell(edit tx, visitor.name, message) }
+  }
+}
+
+// ## Requests
+
+// A refusal leaves the room as it was, since the change that it's in is dropped.
+pub fn Room.answer(edit self, edit tx: Tx, name: Name, request: Request) {
+  match request {
+    :help => @outboxes.tell(edit tx, name, commands.help)
+    :who => @outboxes.tell(edit tx, name, @company.visitors.map(visitor => visitor.name).join(", "))
+    :show => @outboxes.tell(edit tx, name, display.verse_score(@song.verse))
+    :show_next =>
+      @outboxes.tell(edit tx, name, display.full_score("The next verse, so far", @song.draft))
+    :hush => {
+      @company.set_listening(name, false)
+      @outboxes.tell(edit tx, name, "The singing goes on without you. Type listen to hear it.")
+    }
+    :listen => {
+      @company.set_listening(name, true)
+      @outboxes.tell(edit tx, name, display.column_names())
+    }
+  }
 }

@@ -4,10 +4,10 @@ import net
 import shared_state
 import tasks
 import server/listener
-import ./commands { Command }
+import ./commands
 import ./company { Name }
 import ./outboxes
-import ./room { Room, Shared }
+import ./room { Shared }
 import ./refusal
 
 const max_line_size = 512
@@ -47,11 +47,13 @@ pub fn handle_connection(edit connection: listener.Connection) {
     if line.trim().is_empty() { continue }
 
     {
-      command = commands.parse(line)
-      if command is :quit { return connection.send("Go well.\n") }
-      run(name, command)
+      match commands.parse(line) {
+        :room(request) =>
+          shared_state.change(Shared, (room, tx) => room.answer(edit tx, name, request))
+        :quit => return connection.send("Go well.\n")
+      }
     } catch refusal.Refusal(reason) {
-      reply(name, _ => "! {reason.explanation()}")
+      reply(name, "! {reason.explanation()}")
     }
   }
 }
@@ -76,20 +78,9 @@ fn admit(edit connection: listener.Connection) -> Presence? {
   }
 }
 
-fn run(name: Name, command: Command) {
-  match command {
-    :help => reply(name, _ => commands.help)
-    :who => reply(name, room => room.company.visitors.map(visitor => visitor.name).join(", "))
-    :quit => {}
-  }
-}
-
 // A reply goes through the outbox too, so it keeps its place among the room's other lines.
-fn reply(name: Name, compose: pure fn(Room) -> Text) {
-  shared_state.change(Shared, (room, tx) => {
-    message = compose(room)
-    room.outboxes.tell(edit tx, name, message)
-  })
+fn reply(name: Name, message: Str) {
+  shared_state.change(Shared, (room, tx) => room.outboxes.tell(edit tx, name, message))
 }
 
 pub fn send_goodbye(socket: net.Conn, reason: listener.EndReason) {
