@@ -1,11 +1,12 @@
 // The reasons that a visitor's line can be refused. A refused line changes nothing.
 
-pub type Refusal = unknown_command | name_taken | past_the_end(beats: Int)
+pub type Refusal = unknown_command | name_taken | past_the_end(beats: Int) | off_the_scale
 
 pub fn Refusal.explanation(self) -> Text {
   match self {
     :unknown_command => "That isn't a command. Type help to see them."
     :name_taken => "Someone here has that name. Try another."
     :past_the_end(beats) => "That runs past the end. The next verse has {beats} beats."
+    :off_the_scale => "That goes off the scale, which runs from C0 to B8."
   }
 }

@@ -1,0 +1,57 @@
+// How people write notes: as syllables, each of which is placed by the note before it, or as exact
+// pitches.
+import ./pitch { Pitch, Syllable }
+import ./refusal { Refusal }
+import ./score { Note }
+
+pub type Direction = nearest | above | below
+
+pub type Mark = sung(Syllable, Direction) | exact(Pitch) | rest | gap
+
+// `word` is in lower case.
+pub fn parse_mark(word: Str) -> Mark? {
+  if word == "-" { return :rest }
+  if word == "?" { return :gap }
+  if word.strip_suffix("+") is some(name) { return :sung(try Syllable.from_name(name), :above) }
+  if word.strip_suffix("-") is some(name) { return :sung(try Syllable.from_name(name), :below) }
+  if Syllable.from_name(word) is some(syllable) { return :sung(syllable, :nearest) }
+  :exact(try pitch.from_name(word))
+}
+
+// Returns a note for each mark, or none for a gap. The first syllable is placed by `start`.
+pub fn resolve(marks: [Mark], start: Pitch) -> List<Note?> {
+  var notes = List<Note?>(), previous = start
+  for mark in marks {
+    note: Note? = match mark {
+      :sung(syllable, direction) =>
+        Note.written(place(syllable, direction, previous) else fail Refusal.off_the_scale)
+      :exact(sung) => Note.written(sung)
+      :rest => Note.rest
+      :gap => none
+    }
+
+    if note is some(:written(sung)) { previous = sung }
+    notes.push(note)
+  }
+
+  notes
+}
+
+// Of two that are equally near, this takes the lower.
+fn place(syllable: Syllable, direction: Direction, previous: Pitch) -> Pitch? {
+  for distance in 0..=pitch.octave {
+    offsets: List<Int> = match direction {
+      :nearest => [-distance, distance]
+      :above => [distance + 1]
+      :below => [-distance - 1]
+    }
+
+    for offset in offsets {
+      if Pitch.of(previous + offset) is some(found) and pitch.syllable(found) == syllable {
+        return found
+      }
+    }
+  }
+
+  none
+}
