@@ -1,13 +1,32 @@
 // Reads what a visitor types.
 import ./company { Name }
+import ./notation { Mark }
 import ./refusal { Refusal }
+import ./score { Section }
 
 // What a visitor asks of the room.
-pub type Request = help | who | show | show_next | hush | listen
+pub type Request =
+  | help
+  | who
+  | show
+  | show_next
+  | hush
+  | listen
+  | join(Section)
+  | leave
+  | write(first: Size, marks: List<Mark>)
+  | clear
 
 pub type Command = room(Request) | quit
 
 pub const help = """
+  join SECTION, leave  take over treble, alto, tenor or bass, or stand aside
+  write BEAT NOTES     rewrite your part from that beat, as in: write 5 fa sol la
+                         fa sol la mi   the nearest one to the note before
+                         fa+ fa-        the next one above it, or below
+                         G4             an exact pitch (C4 is middle C)
+                         -  ?           a rest, or a gap for the stand-in to fill
+  clear                ask the stand-in for a whole new part
   show, show next      see this verse, or the draft of the next one
   hush, listen         stop the beats while you type, and start them again
   who                  see who is here
@@ -20,13 +39,35 @@ pub fn parse(line: [u8]) -> Command {
   text = line.utf8() else fail Refusal.unknown_command
   lowered = text.lower_ascii()
   match lowered.words().list() {
-    ["help"] => :room(:help)
-    ["who"] => :room(:who)
-    ["show"] => :room(:show)
-    ["show", "next"] => :room(:show_next)
-    ["hush"] => :room(:hush)
-    ["listen"] => :room(:listen)
     ["quit"] => :quit
+    words => :room(parse_request(words))
+  }
+}
+
+fn parse_request(words: [Str]) -> Request {
+  match words {
+    ["help"] => :help
+    ["who"] => :who
+    ["show"] => :show
+    ["show", "next"] => :show_next
+    ["hush"] => :hush
+    ["listen"] => :listen
+    ["join", word] if Section.from_name(word) is some(section) => :join(section)
+    ["join", ..] => fail Refusal.usage("join alto (or treble, tenor or bass)")
+    ["leave"] => :leave
+    ["write", word, _, ..] if parse_number(word) is some(beat) => {
+      :write(
+        beat - 1,
+        words[2..].map(mark => notation.parse_mark(mark) else fail Refusal.not_a_note),
+      )
+    }
+    ["write", ..] => fail Refusal.usage("write 5 fa sol la (which fills beats 5, 6 and 7)")
+    ["clear"] => :clear
     else => fail Refusal.unknown_command
   }
 }
+
+// People count from 1.
+type Number = Size where it >= 1
+
+fn parse_number(word: Str) -> Number? { Number.of(try word.parse_digits(10)) }

@@ -1,5 +1,6 @@
-// The people who are present.
+// The people who are present, and where they sit.
 import ./refusal { Refusal }
+import ./score { Parts, Section }
 
 pub const max_name_size = 16
 
@@ -9,6 +10,7 @@ pub type Name = Text
 
 pub data Visitor {
   name: Name,
+  seat: Section? = none,
   is_listening: Bool = true,  // whether they're sent each beat
 }
 
@@ -30,4 +32,23 @@ fn Company.position(self, name: Name) -> Size {
 
 pub fn Company.set_listening(edit self, name: Name, is_listening: Bool) {
   @visitors[@position(name)].is_listening = is_listening
+}
+
+// ## Seats
+
+// A section has room for any number of singers. With none, the visitor stands aside.
+pub fn Company.set_seat(edit self, name: Name, seat: Section?) {
+  @visitors[@position(name)].seat = seat
+}
+
+pub fn Company.seat_of(self, name: Name) -> Section {
+  @visitors[@position(name)].seat else fail Refusal.not_seated
+}
+
+pub fn Company.names_in(self, seat: Section?) -> List<Name> {
+  @visitors.filter(visitor => visitor.seat == seat).map(visitor => visitor.name)
+}
+
+pub fn Company.occupied(self) -> Parts<Bool> {
+  score.parts_by(section => @visitors.any(visitor => visitor.seat == section))
 }

@@ -1,4 +1,5 @@
-// Turns music into lines of text that fit in 80 columns.
+// Turns the music and the room into lines of text. The music fits in 80 columns.
+import ./company { Company }
 import ./pitch { Pitch }
 import ./score { Note, Section, Sketch }
 import ./song { Verse }
@@ -57,4 +58,30 @@ pub fn full_score(heading: Str, beats: [Sketch]) -> Text {
 
 pub fn verse_score(verse: Verse) -> Text {
   full_score("Verse {verse.number}", verse.chords.map(score.sketch_of))
+}
+
+pub fn notes_text(notes: [Note?]) -> Text {
+  notes.map(note => "{note_text(note).trim()}").join("  ")
+}
+
+// The sections face one another across the hollow square.
+pub fn seating(present: Company) -> Text {
+  var lines: List<Text> = [
+    "              alto",
+    "       +----------------+",
+    "  bass |                | treble",
+    "       +----------------+",
+    "              tenor",
+  ]
+
+  for section in Section.all {
+    names = present.names_in(section)
+    singers = if names.is_empty() { "a stand-in" } else { names.join(", ") }
+    range = "{pitch.name(section.lowest)}-{pitch.name(section.highest)}"
+    lines.push("{section.name.pad_end(label_width)}{range}  {singers}")
+  }
+
+  standing = present.names_in(none)
+  if not standing.is_empty() { lines.push("standing by    {standing.join(", ")}") }
+  lines.join("\n")
 }

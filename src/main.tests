@@ -35,6 +35,11 @@ fn say(connection: Str, line: Str) -> List<Text> {
 
 fn enter(name: Str) { expect say(name, name)[0].starts_with("Welcome, {name}.") }
 
+fn sit(name: Str, section: Str) {
+  enter(name)
+  expect say(name, "join {section}")[0] == "* {name} joins the {section} section."
+}
+
 // Returns every line that arrives, up to the one that has `text`.
 fn hear_until(connection: Str, text: Str) -> List<Text> {
   reply = write_bytes_until(connection, "", 10m, heard => heard.bytes().contains(text))
@@ -140,5 +145,89 @@ test "a beat that's too short or too long is refused" {
     expect scenarios.run_command(
       "--listen 127.0.0.1:8091 --beat {each("0s", "9ms", "61s")}"
     ).exit_code == 2
+  })
+}
+
+// ## Writing
+
+test "edits that are made at once arrive together at the next verse, and everyone hears the same" {
+  with_server(() => {
+    sit("ann", "tenor")
+    sit("bo", "bass")
+    sit("cy", "bass")
+    edits = [("ann", "write 14 la sol+ -"), ("bo", "write 15 G2 fa+"), ("cy", "WRITE 1 c2")]
+    simulate(only: [], () => { _ = tasks.map(edits, ((name, line)) => say(name, line)) })
+
+    expect sung_by(:tenor, hear_verse("ann", 1)).last_items(3) == ["■LA  E4", "●SOL D4", "◣FA  C4"]
+    second = hear_verse("ann", 2)
+    expect sung_by(:tenor, second)[13..] == ["■LA  E4", "●SOL G4", "-"]
+    expect sung_by(:bass, second)[14..] == ["●SOL G2", "◣FA  C3"]
+    expect sung_by(:bass, second)[0] == "◣FA  C2"
+    expect hear_verse("bo", 2) == second and hear_verse("cy", 2) == second
+  })
+}
+
+test "a newcomer takes over a part as it stands, and what they write outlasts them" {
+  with_server(() => {
+    sit("ann", "alto")
+    enter("bo")
+    expect say("ann", "write 1 mi- A5 -").size == 1
+    expect say("ann", "write 1 B4") == ["* ann writes the next verse's alto, from beat 1: ◆MI  B4"]
+    first = sung_by(:alto, hear_verse("bo", 1))
+    second = sung_by(:alto, hear_verse("bo", 2))
+    expect second[..3] == ["◆MI  B4", "■LA  A5", "-"] and second[3..] == first.last_items(13)
+
+    close("ann")
+    third = sung_by(:alto, hear_verse("bo", 3))
+    expect third[..3] == second[..3] and third[3..] != second[3..]
+  })
+}
+
+test "clearing the tune has the stand-in make up another" {
+  with_server(() => {
+    sit("ann", "tenor")
+    expect say("ann", "clear") == ["* ann clears the tenor for the next verse."]
+    expect say("ann", "show next")[4] == "tenor    ?" + "        ?".repeat(7)
+    tune = sung_by(:tenor, hear_verse("ann", 2))
+    expect tune.all(note => ["fa", "sol", "la", "mi"].any(syllable => note.contains(syllable)))
+  })
+}
+
+test "a write that's refused says why, and changes nothing" {
+  with_server(() => {
+    enter("ann")
+    before = say("ann", "show next")
+    for line in ["write 1 fa", "clear", "leave"] {
+      expect say("ann", line) == ["! Take a seat first: join treble, alto, tenor or bass."]
+    }
+
+    expect say("ann", "join soprano")
+      == ["! Try it like this: join alto (or treble, tenor or bass)"]
+    _ = say("ann", "join alto")
+    for line in ["write 16 fa fa", "write 17 fa", "write 72057594037927936 fa"] {
+      expect say("ann", line) == ["! That runs past the end. The next verse has 16 beats."]
+    }
+
+    for line in ["write 0 fa", "write 1", "write fa", "write 99999999999999999999 fa"] {
+      expect say("ann", line)[0].starts_with("! Try it like this: write 5")
+    }
+
+    expect say("ann", "write 1 fa re")[0].starts_with("! A note is")
+    expect say("ann", "write 1 B8 fa+")[0].starts_with("! That goes off the scale")
+    expect say("ann", "show next") == before
+  })
+}
+
+test "who shows the square" {
+  with_server(() => {
+    for name in ["ann", "bo", "cy"] { sit(name, "alto") }
+    expect say("bo", "leave")[0] == "* bo leaves the alto section."
+    expect say("bo", "who")[5..] == [
+      "treble  D4-G5  a stand-in",
+      "alto    G3-C5  ann, cy",
+      "tenor   D3-G4  a stand-in",
+      "bass    G2-C4  a stand-in",
+      "standing by    bo",
+    ]
   })
 }

@@ -1,6 +1,13 @@
 // The reasons that a visitor's line can be refused. A refused line changes nothing.
 
-pub type Refusal = unknown_command | name_taken | past_the_end(beats: Int) | off_the_scale
+pub type Refusal =
+  | unknown_command
+  | name_taken
+  | past_the_end(beats: Int)
+  | off_the_scale
+  | not_seated
+  | not_a_note
+  | usage(example: Text)
 
 pub fn Refusal.explanation(self) -> Text {
   match self {
@@ -8,5 +15,9 @@ pub fn Refusal.explanation(self) -> Text {
     :name_taken => "Someone here has that name. Try another."
     :past_the_end(beats) => "That runs past the end. The next verse has {beats} beats."
     :off_the_scale => "That goes off the scale, which runs from C0 to B8."
+    :not_seated => "Take a seat first: join treble, alto, tenor or bass."
+    :not_a_note =>
+      "A note is fa, sol, la or mi, perhaps with + or -, or a pitch such as G4, or - or ?."
+    :usage(example) => "Try it like this: {example}"
   }
 }

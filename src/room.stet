@@ -5,7 +5,7 @@ import ./commands { Request }
 import ./company { Company, Name }
 import ./display
 import ./outboxes { Outboxes }
-import ./score
+import ./notation { Mark }
 import ./song { Song }
 import ./taste
 
@@ -25,7 +25,16 @@ pub fn Room.arrive(edit self, edit tx: Tx, name: Name) {
   @company.arrive(name)
   @outboxes.tell_everyone(edit tx, "* {name} comes in.")
   @outboxes.open(name)
-  @outboxes.tell(edit tx, name, "Welcome, {name}. Type help to see what you can do.")
+  @outboxes.tell(
+    edit tx,
+    name,
+    "Welcome, {name}. Notes in CAPITALS are people's, and stand-ins sing the rest.",
+  )
+  @outboxes.tell(
+    edit tx,
+    name,
+    "Try: join tenor, and then: write 1 sol la fa sol. Type help for more.",
+  )
   @outboxes.tell(edit tx, name, "{@verse_heading()}\n{display.column_names()}")
 }
 
@@ -38,7 +47,7 @@ pub fn Room.depart(edit self, edit tx: Tx, name: Name) {
 // ## Singing
 
 pub fn Room.sing_beat(edit self, edit tx: Tx) {
-  @song.advance(score.parts_by(_ => false), taste.customary)
+  @song.advance(@company.occupied(), taste.customary)
   if @song.beat == 0 {
     @outboxes.tell_everyone(edit tx, @verse_heading())
     @tell_listeners(edit tx, display.column_names())
@@ -63,7 +72,7 @@ fn Room.tell_listeners(edit self, edit tx: Tx, message: Str) {
 pub fn Room.answer(edit self, edit tx: Tx, name: Name, request: Request) {
   match request {
     :help => @outboxes.tell(edit tx, name, commands.help)
-    :who => @outboxes.tell(edit tx, name, @company.visitors.map(visitor => visitor.name).join(", "))
+    :who => @outboxes.tell(edit tx, name, display.seating(@company))
     :show => @outboxes.tell(edit tx, name, display.verse_score(@song.verse))
     :show_next =>
       @outboxes.tell(edit tx, name, display.full_score("The next verse, so far", @song.draft))
@@ -75,5 +84,30 @@ pub fn Room.answer(edit self, edit tx: Tx, name: Name, request: Request) {
       @company.set_listening(name, true)
       @outboxes.tell(edit tx, name, display.column_names())
     }
+    :join(section) => {
+      @company.set_seat(name, section)
+      @outboxes.tell_everyone(edit tx, "* {name} joins the {section.name} section.")
+    }
+    :leave => {
+      section = @company.seat_of(name)
+      @company.set_seat(name, none)
+      @outboxes.tell_everyone(edit tx, "* {name} leaves the {section.name} section.")
+    }
+    :write(first, marks) => @write(edit tx, name, first, marks)
+    :clear => {
+      section = @company.seat_of(name)
+      @song.write(section, 0, @song.draft.map(_ => none))
+      @outboxes.tell_everyone(edit tx, "* {name} clears the {section.name} for the next verse.")
+    }
   }
+}
+
+fn Room.write(edit self, edit tx: Tx, name: Name, first: Size, marks: [Mark]) {
+  section = @company.seat_of(name)
+
+  // The first syllable is placed by the note that it replaces, if there is one.
+  notes = notation.resolve(marks, @song.drafted_pitch(section, first) else section.middle())
+  @song.write(section, first, notes)
+  place = "the next verse's {section.name}, from beat {first + 1}"
+  @outboxes.tell_everyone(edit tx, "* {name} writes {place}: {display.notes_text(notes)}")
 }

@@ -1,5 +1,6 @@
 // The song as it circles: the verse that's being sung, and the draft of the next one. Edits go into
 // the draft, and only the turn of a verse makes music of it.
+import ./pitch { Pitch }
 import ./refusal { Refusal }
 import ./score { Chord, Note, Parts, Section, Sketch }
 import ./stand_ins
@@ -28,6 +29,10 @@ pub fn Song.new() -> Song {
 }
 
 pub fn Song.is_on_last_beat(self) -> Bool { @beat == @verse.chords.size - 1 }
+
+pub fn Song.drafted_pitch(self, section: Section, beat: Size) -> Pitch? {
+  (try (try @draft.get(beat)).at(section)).pitch()
+}
 
 // Puts notes in one section of the draft, from beat `first` on. A none leaves a gap for the
 // stand-in.

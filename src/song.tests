@@ -1,5 +1,3 @@
-import ./pitch
-
 const nobody = score.parts_by(_ => false)
 const high_c = Note.written(pitch.of(:c, 6))
 
