@@ -3,6 +3,7 @@ import ./company { Name }
 import ./notation { Mark }
 import ./refusal { Refusal }
 import ./score { Section }
+import ./taste { Liking, Quality }
 
 // What a visitor asks of the room.
 pub type Request =
@@ -16,6 +17,7 @@ pub type Request =
   | leave
   | write(first: Size, marks: List<Mark>)
   | clear
+  | prefer(Quality, Liking)
 
 pub type Command = room(Request) | quit
 
@@ -27,6 +29,8 @@ pub const help = """
                          G4             an exact pitch (C4 is middle C)
                          -  ?           a rest, or a gap for the stand-in to fill
   clear                ask the stand-in for a whole new part
+  prefer open N        from 0 for full chords to 10 for bare fifths and octaves
+  prefer steps N       from 0 for bold leaps to 10 for singable steps
   show, show next      see this verse, or the draft of the next one
   hush, listen         stop the beats while you type, and start them again
   who                  see who is here
@@ -63,8 +67,15 @@ fn parse_request(words: [Str]) -> Request {
     }
     ["write", ..] => fail Refusal.usage("write 5 fa sol la (which fills beats 5, 6 and 7)")
     ["clear"] => :clear
+    ["prefer", ..] => parse_preference(words[1..])
+      else fail Refusal.usage("prefer open 9, or prefer steps 2 (from 0 to 10)")
     else => fail Refusal.unknown_command
   }
+}
+
+fn parse_preference(words: [Str]) -> Request? {
+  [quality, liking] = words else return none
+  :prefer(try Quality.from_name(quality), try Liking.of(try liking.parse_digits(10)))
 }
 
 // People count from 1.

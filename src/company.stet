@@ -1,6 +1,7 @@
-// The people who are present, and where they sit.
+// The people who are present, where they sit, and what they like.
 import ./refusal { Refusal }
 import ./score { Parts, Section }
+import ./taste { Liking, Quality, Taste }
 
 pub const max_name_size = 16
 
@@ -12,6 +13,8 @@ pub data Visitor {
   name: Name,
   seat: Section? = none,
   is_listening: Bool = true,  // whether they're sent each beat
+  open: Liking? = none,
+  steps: Liking? = none,
 }
 
 pub type Company { pub readonly visitors: List<Visitor> = [] }
@@ -51,4 +54,23 @@ pub fn Company.names_in(self, seat: Section?) -> List<Name> {
 
 pub fn Company.occupied(self) -> Parts<Bool> {
   score.parts_by(section => @visitors.any(visitor => visitor.seat == section))
+}
+
+// ## Preferences
+
+pub fn Company.prefer(edit self, name: Name, quality: Quality, liking: Liking) {
+  edit visitor = @visitors[@position(name)]
+  match quality {
+    :open => visitor.open = liking
+    :steps => visitor.steps = liking
+  }
+}
+
+// Only those who have stated a preference count toward it.
+pub fn Company.taste(self) -> Taste {
+  Taste {
+    open: taste.consensus(@visitors.filter_map(visitor => visitor.open)) else taste.customary.open,
+    steps: taste.consensus(@visitors.filter_map(visitor => visitor.steps))
+      else taste.customary.steps,
+  }
 }

@@ -3,6 +3,7 @@ import ./company { Company }
 import ./pitch { Pitch }
 import ./score { Note, Section, Sketch }
 import ./song { Verse }
+import ./taste { Taste }
 
 const label_width = 8
 const beats_per_row = 8
@@ -64,6 +65,10 @@ pub fn notes_text(notes: [Note?]) -> Text {
   notes.map(note => "{note_text(note).trim()}").join("  ")
 }
 
+pub fn taste_text(liked: Taste) -> Text {
+  "The room prefers open {liked.open}, steps {liked.steps}."
+}
+
 // The sections face one another across the hollow square.
 pub fn seating(present: Company) -> Text {
   var lines: List<Text> = [
@@ -83,5 +88,6 @@ pub fn seating(present: Company) -> Text {
 
   standing = present.names_in(none)
   if not standing.is_empty() { lines.push("standing by    {standing.join(", ")}") }
+  lines.push(taste_text(present.taste()))
   lines.join("\n")
 }

@@ -1,7 +1,9 @@
 // These tests run the real main on a simulated network and clock.
 import tasks
 import server/scenarios { checkpoint, close, send_sigterm, wait, write_bytes, write_bytes_until }
+import ./pitch
 import ./score
+import ./taste
 
 with scenarios
 
@@ -228,6 +230,46 @@ test "who shows the square" {
       "tenor   D3-G4  a stand-in",
       "bass    G2-C4  a stand-in",
       "standing by    bo",
+      "The room prefers open 7, steps 7.",
     ]
+  })
+}
+
+// ## Preferences
+
+test "the room's preference is the average of those who are present and have stated one" {
+  with_server(() => {
+    for name in ["ann", "bo", "cy"] { enter(name) }
+    expect say("ann", "prefer open 10")
+      == ["* ann prefers open 10. The room prefers open 10, steps 7."]
+    expect say("bo", "prefer open 2") == ["* bo prefers open 2. The room prefers open 6, steps 7."]
+    expect say("bo", "prefer steps 0")
+      == ["* bo prefers steps 0. The room prefers open 6, steps 0."]
+    for line in ["prefer open 11", "prefer open -1", "prefer loud 3", "prefer"] {
+      expect say("cy", line)[0].starts_with("! Try it like this: prefer")
+    }
+
+    close("bo")
+    expect say("cy", "who").last() == "The room prefers open 10, steps 7."
+  })
+}
+
+// Counts the beats whose only notes are an octave or a fifth apart.
+fn count_open_chords(beats: [Text]) -> Int {
+  beats.count(line => {
+    sounding = line.words().filter_map(pitch.from_name)
+    not sounding.any(one => sounding.any(other => taste.is_third(one, other)))
+  })
+}
+
+test "the stand-ins follow the room's preference from the next verse" {
+  with_server(() => {
+    enter("ann")
+    before = say("ann", "show")
+    _ = say("ann", "prefer open 0")
+    expect say("ann", "show") == before
+    expect count_open_chords(hear_verse("ann", 2)) <= 2
+    _ = say("ann", "prefer open 10")
+    expect count_open_chords(hear_verse("ann", 3)) >= 14
   })
 }

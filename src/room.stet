@@ -7,7 +7,6 @@ import ./display
 import ./outboxes { Outboxes }
 import ./notation { Mark }
 import ./song { Song }
-import ./taste
 
 pub shared port Shared = SharedState<Room>
 
@@ -47,7 +46,7 @@ pub fn Room.depart(edit self, edit tx: Tx, name: Name) {
 // ## Singing
 
 pub fn Room.sing_beat(edit self, edit tx: Tx) {
-  @song.advance(@company.occupied(), taste.customary)
+  @song.advance(@company.occupied(), @company.taste())
   if @song.beat == 0 {
     @outboxes.tell_everyone(edit tx, @verse_heading())
     @tell_listeners(edit tx, display.column_names())
@@ -98,6 +97,11 @@ pub fn Room.answer(edit self, edit tx: Tx, name: Name, request: Request) {
       section = @company.seat_of(name)
       @song.write(section, 0, @song.draft.map(_ => none))
       @outboxes.tell_everyone(edit tx, "* {name} clears the {section.name} for the next verse.")
+    }
+    :prefer(quality, liking) => {
+      @company.prefer(name, quality, liking)
+      outcome = display.taste_text(@company.taste())
+      @outboxes.tell_everyone(edit tx, "* {name} prefers {quality.name} {liking}. {outcome}")
     }
   }
 }

@@ -10,7 +10,15 @@ pub type Liking = Int where 0 <= it <= strongest
 // liking for moving to a neighboring note over leaping.
 pub data Taste { open: Liking, steps: Liking }
 
+pub type Quality = open | steps
+
 pub const customary = Taste { open: 7, steps: 7 }
+
+// Returns the average of what people have stated, to the nearest whole number.
+pub fn consensus(stated: [Liking]) -> Liking? {
+  if stated.is_empty() { return none }
+  (2 * stated.sum() + stated.size) / (2 * stated.size)
+}
 
 // This outweighs all the other costs of a note, so a stand-in never clashes if it has a choice.
 const clash_cost = 10_000

@@ -25,3 +25,14 @@ test "no taste prefers a clash, or a leap of a tritone" (taste: Taste) {
   expect taste.chord_cost(chord("C3 C3 - C4")) < taste.chord_cost(chord("G4 D4 C4 -"))
   expect taste.move_cost(note("F4"), note("C5")) < taste.move_cost(note("F4"), note("B4"))
 }
+
+expect consensus([]) is none
+expect consensus([10, 0, 0]) == 3
+expect consensus([3, 4]) == 4
+
+test "the consensus is never beyond what anyone asked for" (first: Liking, others: List<Liking>) {
+  stated = others + [first]
+  expect consensus(stated) is some(agreed)
+    and stated.any(one => one <= agreed)
+    and stated.any(one => one >= agreed)
+}
