@@ -10,8 +10,14 @@ import ./taste { Taste }
 const order_of_entry: [Section; 4] = [:tenor, :bass, :treble, :alto]
 const rounds = 3
 
-// A small random cost on each note, which keeps the verses from all being the same.
+// A stand-in leans toward a contour that turns this often, so that its line goes somewhere. The
+// contour and a small cost on each note are random, which keeps the verses from all being the same.
+const beats_per_turn = 4
 const max_whim = 12
+const straying_cost = 4  // for each step away from the contour
+
+// This is for each other part that makes the same move, so that the parts don't sound like one.
+const lockstep_cost = 9
 
 // A stand-in picks a note by its position in the section's range. Every range has the same size.
 type Rung = Int where 0 <= it < rung_count
@@ -73,23 +79,27 @@ fn settled_note(sketch: Sketch, section: Section, held: Parts<Bool>) -> Note? {
 // beat, every rung gives the settled note.
 data Choice { sung: Pitch?, cost: Int }
 
+// One stand-in's view of a beat: a choice for each rung, and how far the others move to get there.
+data Options { choices: List<Choice>, other_moves: List<Int> }
+
 fn compose(draft: [Sketch], held: Parts<Bool>, liked: Taste, seed: Int) -> Parts<List<Rung>> {
   settled = draft.map(sketch => score.parts_by(section => settled_note(sketch, section, held)))
   var sounding = settled.map(sketch => score.parts_by(section => (try sketch.at(section)).pitch()))
   var lines = score.parts_by(_ => List<Rung>())
   for _ in 0..rounds {
     for section in order_of_entry {
-      var whims = random.stream(seed, Int(section))
-      choices = List.filled_by(draft.size, beat => rungs.map(rung => {
-        if settled[beat].at(section) is some(note) { return Choice { sung: note.pitch(), cost: 0 } }
-        sung: Pitch = section.lowest + rung
-        is_cadence = beat == 0 or beat == draft.size - 1
-        cost = note_cost(sounding[beat], section, sung, is_cadence, liked)
-        Choice { sung, cost: cost + whims.below(max_whim) }
-      }))
+      leanings = leanings_of(section, draft.size, seed)
+      beats = List.filled_by(draft.size, beat => {
+        choices = rungs.map(rung => match settled[beat].at(section) {
+          some(note) => Choice { sung: note.pitch(), cost: 0 }
+          none => choose(sounding[beat], section, rung, leanings[beat][rung], liked)
+        })
 
-      line = cheapest_line(choices, liked)
-      for beat, rung in line { sounding[beat].at(section) = choices[beat][rung].sung }
+        Options { choices, other_moves: other_moves(sounding, section, beat) }
+      })
+
+      line = cheapest_line(beats, liked)
+      for beat, rung in line { sounding[beat].at(section) = beats[beat].choices[rung].sung }
       lines.at(section) = line
     }
   }
@@ -97,50 +107,71 @@ fn compose(draft: [Sketch], held: Parts<Bool>, liked: Taste, seed: Int) -> Parts
   lines
 }
 
-fn note_cost(
+// Returns what each rung costs a stand-in on each beat, whatever the others sing.
+fn leanings_of(section: Section, beats: Size, seed: Int) -> List<List<Int>> {
+  var whims = random.stream(seed, Int(section))
+  turns = List.filled_by(beats / beats_per_turn + 2, _ => whims.below(rung_count))
+  List.filled_by(beats, beat => {
+    from = turns[beat / beats_per_turn]
+    to = turns[beat / beats_per_turn + 1]
+    contour = from + (to - from) * (beat % beats_per_turn) / beats_per_turn
+    is_cadence = beat == 0 or beat == beats - 1
+    rungs.map(rung => {
+      cadence = if is_cadence { taste.cadence_cost(section, section.lowest + rung) } else { 0 }
+      cadence + straying_cost * (rung - contour).abs() + whims.below(max_whim)
+    })
+  })
+}
+
+fn choose(
   others: Parts<Pitch?>,
   section: Section,
-  sung: Pitch,
-  is_cadence: Bool,
+  rung: Rung,
+  leaning: Int,
   liked: Taste,
-) -> Int {
+) -> Choice {
+  sung: Pitch = section.lowest + rung
   var sounding = others
   sounding.at(section) = sung
-  strain = (sung - section.middle()).abs()
-  liked.chord_cost(sounding)
-    + strain
-    + if is_cadence { taste.cadence_cost(section, sung) } else { 0 }
+  Choice { sung, cost: leaning + liked.chord_cost(sounding) }
+}
+
+fn other_moves(sounding: [Parts<Pitch?>], section: Section, beat: Size) -> List<Int> {
+  if beat == 0 { return [] }
+  Section.all.filter(other => other != section).filter_map(other => {
+    (try sounding[beat].at(other)) - (try sounding[beat - 1].at(other))
+  })
 }
 
 // Returns a rung for each beat, so that the notes and the moves between them cost the least in all.
-fn cheapest_line(take choices: List<List<Choice>>, liked: Taste) -> List<Rung> {
+fn cheapest_line(take beats: List<Options>, liked: Taste) -> List<Rung> {
   // Working back from the end, add to each choice the least that the rest of the line can cost.
-  for beat in reverse 1..choices.size {
+  for beat in reverse 1..beats.size {
     for rung in rungs {
-      from = choices[beat - 1][rung].sung
-      next = choices[beat][cheapest_rung(from, choices[beat], liked)]
-      choices[beat - 1][rung].cost += cost_after(from, next, liked)
+      from = beats[beat - 1].choices[rung].sung
+      onward = beats[beat].cost(from, beats[beat].cheapest_rung(from, liked), liked)
+      beats[beat - 1].choices[rung].cost += onward
     }
   }
 
   var line = List<Rung>(), from: Pitch? = none
-  for options in choices {
-    rung = cheapest_rung(from, options, liked)
+  for options in beats {
+    rung = options.cheapest_rung(from, liked)
     line.push(rung)
-    from = options[rung].sung
+    from = options.choices[rung].sung
   }
 
   line
 }
 
-fn cheapest_rung(from: Pitch?, options: [Choice], liked: Taste) -> Rung {
-  rungs.min_by(rung => cost_after(from, options[rung], liked)) else panic("a range has notes")
+fn Options.cheapest_rung(self, from: Pitch?, liked: Taste) -> Rung {
+  rungs.min_by(rung => @cost(from, rung, liked)) else panic("a range has notes")
 }
 
-fn cost_after(from: Pitch?, next: Choice, liked: Taste) -> Int {
-  if from is some(start) and next.sung is some(end) {
-    next.cost + liked.move_cost(start, end)
-  } else {
-    next.cost
-  }
+fn Options.cost(self, from: Pitch?, rung: Rung, liked: Taste) -> Int {
+  choice = @choices[rung]
+  start = from else return choice.cost
+  end = choice.sung else return choice.cost
+  in_lockstep = @other_moves.count(move => move == end - start)
+  choice.cost + liked.move_cost(start, end) + lockstep_cost * in_lockstep
 }

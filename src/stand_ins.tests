@@ -46,6 +46,19 @@ test "verses differ, but each begins and ends with C in the bass" {
   }
 }
 
+test "the stand-ins seldom move in lockstep with the tune" {
+  chords = sing(taste.customary)
+  tune = part(chords, :tenor)
+  line = part(chords, each(Section.treble, Section.alto, Section.bass))
+  alike = List.filled_by(tune.size - 1, at => line[at + 1] - line[at] == tune[at + 1] - tune[at])
+  expect alike.count(is_alike => is_alike) < alike.size / 3
+}
+
+test "a tune that's made up from nothing covers some ground" {
+  chords = harmonize(List.filled(16, score.blank), nobody, taste.customary, each(0..10))
+  expect Set.of(part(chords, :tenor)).size >= 5
+}
+
 test "stand-ins never clash with a lone tune, however wild" (
   tune: [Pitch],
   section: Section,

@@ -51,7 +51,7 @@ pub fn Taste.chord_cost(self, sounding: Parts<Pitch?>) -> Int {
   }
 
   if is_one_note { cost += 30 }
-  cost + 4 * if has_third { @open } else { strongest - @open }
+  cost + 6 * if has_third { @open } else { strongest - @open }
 }
 
 pub fn Taste.move_cost(self, from: Pitch, to: Pitch) -> Int {
