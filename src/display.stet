@@ -1,5 +1,5 @@
 // Turns the music and the room into lines of text. The music fits in 80 columns.
-import ./company { Company }
+import ./company { Company, Name }
 import ./pitch { Pitch }
 import ./score { Note, Section, Sketch }
 import ./song { Verse }
@@ -69,12 +69,14 @@ pub fn taste_text(liked: Taste) -> Text {
   "The room prefers open {liked.open}, steps {liked.steps}."
 }
 
-// The sections face one another across the hollow square.
-pub fn seating(present: Company) -> Text {
+// The sections face one another across the hollow square, where the leader stands.
+pub fn seating(present: Company, leader: Name?) -> Text {
+  name = leader else ""
+  middle = name.pad_start((company.max_name_size + name.size) / 2).pad_end(company.max_name_size)
   var lines: List<Text> = [
     "              alto",
     "       +----------------+",
-    "  bass |                | treble",
+    "  bass |{middle}| treble",
     "       +----------------+",
     "              tenor",
   ]

@@ -273,3 +273,28 @@ test "the stand-ins follow the room's preference from the next verse" {
     expect count_open_chords(hear_verse("ann", 3)) >= 14
   })
 }
+
+// ## Leading
+
+test "the lead goes round the seated singers, and passes at once when the leader goes" {
+  with_server(() => {
+    for name in ["ann", "bo", "cy"] { sit(name, "bass") }
+    enter("di")
+    _ = say("di", "hush")
+    expect say("di", "who")[2] == "  bass |      ann       | treble"
+    expect hear_until("di", "Verse 5") == [
+      "~ Verse 2, 16 beats, led by ann",
+      "~ Verse 3, 16 beats, led by ann",
+      "~ Verse 4, 16 beats, led by ann",
+      "* bo steps into the square to lead.",
+      "~ Verse 5, 16 beats, led by bo",
+    ]
+
+    expect say("bo", "join alto") == ["* bo joins the alto section."]
+    close("bo")
+    expect receive("di").last() == "* cy steps into the square to lead."
+    expect say("cy", "leave").last() == "* ann steps into the square to lead."
+    _ = say("ann", "leave")
+    expect hear_until("di", "Verse 6").last() == "~ Verse 6, 16 beats"
+  })
+}

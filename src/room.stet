@@ -6,11 +6,17 @@ import ./company { Company, Name }
 import ./display
 import ./outboxes { Outboxes }
 import ./notation { Mark }
+import ./rota { Rota }
 import ./song { Song }
 
 pub shared port Shared = SharedState<Room>
 
-pub type Room { song: Song, company: Company = Company(), pub outboxes: Outboxes = Outboxes() }
+pub type Room {
+  song: Song,
+  company: Company = Company(),
+  rota: Rota = Rota(),
+  pub outboxes: Outboxes = Outboxes(),
+}
 
 fn Room.visit_tables(edit self, edit visitor: shared_state.Visitor) {
   @outboxes.visit(edit visitor)
@@ -41,6 +47,7 @@ pub fn Room.depart(edit self, edit tx: Tx, name: Name) {
   @company.depart(name)
   @outboxes.close(name)
   @outboxes.tell_everyone(edit tx, "* {name} goes home.")
+  @change_rota(edit tx, turns => turns.withdraw(name))
 }
 
 // ## Singing
@@ -48,6 +55,7 @@ pub fn Room.depart(edit self, edit tx: Tx, name: Name) {
 pub fn Room.sing_beat(edit self, edit tx: Tx) {
   @song.advance(@company.occupied(), @company.taste())
   if @song.beat == 0 {
+    @change_rota(edit tx, turns => turns.begin_verse())
     @outboxes.tell_everyone(edit tx, @verse_heading())
     @tell_listeners(edit tx, display.column_names())
   }
@@ -56,12 +64,24 @@ pub fn Room.sing_beat(edit self, edit tx: Tx) {
 }
 
 fn Room.verse_heading(self) -> Text {
-  "~ Verse {@song.verse.number}, {@song.verse.chords.size} beats"
+  led_by = if @rota.leader() is some(leader) { ", led by {leader}" } else { "" }
+  "~ Verse {@song.verse.number}, {@song.verse.chords.size} beats{led_by}"
 }
 
 fn Room.tell_listeners(edit self, edit tx: Tx, message: Str) {
   for visitor in @company.visitors {
     if visitor.is_listening { @outboxes.tell(edit tx, visitor.name, message) }
+  }
+}
+
+// ## Leading
+
+// Announces the new leader, if the change brings one.
+fn Room.change_rota(edit self, edit tx: Tx, change: fn(edit Rota)) {
+  last_leader = @rota.leader()
+  change(edit @rota)
+  if @rota.leader() is some(leader) and last_leader != leader {
+    @outboxes.tell_everyone(edit tx, "* {leader} steps into the square to lead.")
   }
 }
 
@@ -71,7 +91,7 @@ fn Room.tell_listeners(edit self, edit tx: Tx, message: Str) {
 pub fn Room.answer(edit self, edit tx: Tx, name: Name, request: Request) {
   match request {
     :help => @outboxes.tell(edit tx, name, commands.help)
-    :who => @outboxes.tell(edit tx, name, display.seating(@company))
+    :who => @outboxes.tell(edit tx, name, display.seating(@company, @rota.leader()))
     :show => @outboxes.tell(edit tx, name, display.verse_score(@song.verse))
     :show_next =>
       @outboxes.tell(edit tx, name, display.full_score("The next verse, so far", @song.draft))
@@ -86,11 +106,13 @@ pub fn Room.answer(edit self, edit tx: Tx, name: Name, request: Request) {
     :join(section) => {
       @company.set_seat(name, section)
       @outboxes.tell_everyone(edit tx, "* {name} joins the {section.name} section.")
+      @change_rota(edit tx, turns => turns.enter(name))
     }
     :leave => {
       section = @company.seat_of(name)
       @company.set_seat(name, none)
       @outboxes.tell_everyone(edit tx, "* {name} leaves the {section.name} section.")
+      @change_rota(edit tx, turns => turns.withdraw(name))
     }
     :write(first, marks) => @write(edit tx, name, first, marks)
     :clear => {

@@ -1,0 +1,55 @@
+// Whose turn it is to lead. Seated singers wait in line, and whoever is at the front leads.
+import ./company { Name }
+
+pub const verses_per_turn = 3
+
+pub type Rota {
+  pub readonly line: List<Name> = [],
+  pub readonly verses_led: Int = 0,  // how many verses have begun under this leader
+}
+  claim 0 <= @verses_led <= verses_per_turn
+  claim every name in @line { @line.count(other => other == name) == 1 }
+
+pub fn Rota.new() -> Rota { Rota {} }
+
+pub fn Rota.leader(self) -> Name? { @line.first() }
+
+// Someone who is already in line keeps their place.
+pub fn Rota.enter(edit self, name: Name) {
+  // Nobody jumps the line.
+  claim @line == if (old @line).has(name) { old @line } else { old @line + [name] }
+  claim (old @line).is_empty() or @verses_led == old @verses_led
+
+  if @line.is_empty() { @verses_led = 0 }
+  if not @line.has(name) { @line.push(name) }
+}
+
+pub fn Rota.withdraw(edit self, name: Name) {
+  claim @line == (old @line).filter(other => other != name)
+  claim old @leader() == name or @verses_led == old @verses_led
+
+  if @leader() == name { @verses_led = 0 }
+  @line.retain(other => other != name)
+}
+
+pub fn Rota.begin_verse(edit self) {
+  // Every verse brings each waiting singer's turn closer.
+  claim every place in 1..(old @line).size {
+    if old @verses_led < verses_per_turn {
+      @line[place] == (old @line)[place] and @verses_led == old @verses_led + 1
+    } else {
+      @line[place - 1] == (old @line)[place]
+    }
+  }
+
+  // Nobody drops out of the line.
+  claim is_permutation(@line, old @line)
+
+  if @verses_led < verses_per_turn {
+    @verses_led += 1
+  } else if not @line.is_empty() {
+    last_leader = @line.remove(0)
+    @line.push(last_leader)
+    @verses_led = 1
+  }
+}
