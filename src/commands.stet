@@ -3,6 +3,7 @@ import ./company { Name }
 import ./notation { Mark }
 import ./refusal { Refusal }
 import ./score { Section }
+import ./song
 import ./taste { Liking, Quality }
 
 // What a visitor asks of the room.
@@ -18,6 +19,7 @@ pub type Request =
   | write(first: Size, marks: List<Mark>)
   | clear
   | prefer(Quality, Liking)
+  | resize(song.Length)
 
 pub type Command = room(Request) | quit
 
@@ -35,6 +37,8 @@ pub const help = """
   hush, listen         stop the beats while you type, and start them again
   who                  see who is here
   quit                 go home
+  For the leader:
+  beats N              make all four parts N beats long, from {song.min_beats} to {song.max_beats}
   """
 
 pub fn parse_name(line: [u8]) -> Name? { Name.of((try line.utf8()).trim().lower_ascii()) }
@@ -69,6 +73,10 @@ fn parse_request(words: [Str]) -> Request {
     ["clear"] => :clear
     ["prefer", ..] => parse_preference(words[1..])
       else fail Refusal.usage("prefer open 9, or prefer steps 2 (from 0 to 10)")
+    ["beats", word]
+      if parse_number(word) is some(number) and song.Length.of(number) is some(beats) =>
+        :resize(beats)
+    ["beats", ..] => fail Refusal.usage("beats 24 (from {song.min_beats} to {song.max_beats})")
     else => fail Refusal.unknown_command
   }
 }

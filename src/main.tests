@@ -298,3 +298,21 @@ test "the lead goes round the seated singers, and passes at once when the leader
     expect hear_until("di", "Verse 6").last() == "~ Verse 6, 16 beats"
   })
 }
+
+test "the leader sets the length of all four parts, from the next verse" {
+  with_server(() => {
+    sit("ann", "tenor")
+    sit("bo", "alto")
+    expect say("bo", "beats 8")[0].starts_with("! Only the leader")
+    for line in ["beats 3", "beats 65", "beats"] {
+      expect say("ann", line) == ["! Try it like this: beats 24 (from 4 to 64)"]
+    }
+
+    expect say("ann", "beats 18") == ["* ann calls for 18 beats in the next verse."]
+    _ = say("bo", "write 18 E4")
+    expect hear_until("ann", "2.01 ").filter(is_beat).last_items(2)[0].starts_with("1.16 ")
+    last_beats = hear_verse("ann", 2, beats: 18).last_items(2)
+    expect last_beats.all(line => line.words().filter_map(pitch.from_name).size == 4)
+    expect sung_by(:alto, last_beats)[1] == "■LA  E4"
+  })
+}

@@ -6,6 +6,7 @@ pub type Refusal =
   | past_the_end(beats: Int)
   | off_the_scale
   | not_seated
+  | not_leader
   | not_a_note
   | usage(example: Text)
 
@@ -16,6 +17,7 @@ pub fn Refusal.explanation(self) -> Text {
     :past_the_end(beats) => "That runs past the end. The next verse has {beats} beats."
     :off_the_scale => "That goes off the scale, which runs from C0 to B8."
     :not_seated => "Take a seat first: join treble, alto, tenor or bass."
+    :not_leader => "Only the leader can do that. Everyone who is seated gets a turn."
     :not_a_note =>
       "A note is fa, sol, la or mi, perhaps with + or -, or a pitch such as G4, or - or ?."
     :usage(example) => "Try it like this: {example}"

@@ -6,6 +6,7 @@ import ./company { Company, Name }
 import ./display
 import ./outboxes { Outboxes }
 import ./notation { Mark }
+import ./refusal { Refusal }
 import ./rota { Rota }
 import ./song { Song }
 
@@ -76,6 +77,10 @@ fn Room.tell_listeners(edit self, edit tx: Tx, message: Str) {
 
 // ## Leading
 
+fn Room.check_leader(self, name: Name) {
+  if @rota.leader() != name { fail Refusal.not_leader }
+}
+
 // Announces the new leader, if the change brings one.
 fn Room.change_rota(edit self, edit tx: Tx, change: fn(edit Rota)) {
   last_leader = @rota.leader()
@@ -124,6 +129,11 @@ pub fn Room.answer(edit self, edit tx: Tx, name: Name, request: Request) {
       @company.prefer(name, quality, liking)
       outcome = display.taste_text(@company.taste())
       @outboxes.tell_everyone(edit tx, "* {name} prefers {quality.name} {liking}. {outcome}")
+    }
+    :resize(beats) => {
+      @check_leader(name)
+      @song.resize(beats)
+      @outboxes.tell_everyone(edit tx, "* {name} calls for {beats} beats in the next verse.")
     }
   }
 }

@@ -6,12 +6,18 @@ import ./score { Chord, Note, Parts, Section, Sketch }
 import ./stand_ins
 import ./taste { Taste }
 
+pub const min_beats = 4
+pub const max_beats = 64
+
+pub type Length = Int where min_beats <= it <= max_beats
+
 pub data Verse { number: Int, chords: List<Chord> }
 
 pub type Song {
   pub readonly verse: Verse,
   pub readonly beat: Int = 0,  // the one that's sounding, counted from 0
   pub readonly draft: List<Sketch>,
+  pub readonly cut_beats: List<Sketch> = [],  // these come back if the draft is lengthened again
 }
   claim 0 <= @beat < @verse.chords.size and @draft.size > 0
   claim stand_ins.is_within_ranges(@verse.chords)
@@ -61,6 +67,18 @@ pub fn Song.write(edit self, section: Section, first: Size, notes: [Note?]) {
 
     @draft[first + offset].at(section) = note
   }
+}
+
+pub fn Song.resize(edit self, beats: Length) {
+  claim @verse == old @verse and @beat == old @beat and @draft.size == beats
+
+  // Nobody's notes are lost.
+  spec before = old @draft + old @cut_beats
+  claim (@draft + @cut_beats)[..before.size] == before
+
+  @draft.extend(@cut_beats)
+  @draft.grow_to(beats, score.blank)
+  @cut_beats = @draft.split_off(beats)
 }
 
 // Moves on by a beat. Stand-ins keep out of the sections that are `occupied`, except to fill gaps.

@@ -42,3 +42,19 @@ test "in an occupied section, the stand-in fills a gap and leaves the rest" {
   after = song.verse.chords.map(chord => chord.alto)
   expect after[0] is :supplied(_) and after[1..] == before[1..]
 }
+
+test "beats that are cut come back as they were, and new ones are filled in every section" {
+  var song = Song()
+  song.write(:alto, 15, [high_c])
+  song.resize(4)
+  expect song.verse.chords.size == 16
+  song.finish_verse()
+  expect song.verse.chords.size == 4
+
+  song.resize(max_beats)
+  song.finish_verse(score.parts_by(_ => true))
+  expect song.verse.chords.size == max_beats and song.verse.chords[15].alto == high_c
+  expect song.verse.chords[16..].all(
+    chord => Section.all.all(part => chord.at(part) is :supplied(_))
+  )
+}
