@@ -11,6 +11,7 @@ pub type Request =
   | help
   | who
   | show
+  | show_verse(Int)
   | show_next
   | hush
   | listen
@@ -34,6 +35,7 @@ pub const help = """
   prefer open N        from 0 for full chords to 10 for bare fifths and octaves
   prefer steps N       from 0 for bold leaps to 10 for singable steps
   show, show next      see this verse, or the draft of the next one
+  show VERSE           see a recent verse again
   hush, listen         stop the beats while you type, and start them again
   who                  see who is here
   quit                 go home
@@ -58,6 +60,8 @@ fn parse_request(words: [Str]) -> Request {
     ["who"] => :who
     ["show"] => :show
     ["show", "next"] => :show_next
+    ["show", word] if parse_number(word) is some(number) => :show_verse(number)
+    ["show", ..] => fail Refusal.usage("show, show next, or show 3")
     ["hush"] => :hush
     ["listen"] => :listen
     ["join", word] if Section.from_name(word) is some(section) => :join(section)

@@ -142,6 +142,20 @@ test "a hushed visitor is told only of each new verse" {
   })
 }
 
+test "the room remembers the fifty verses before this one" {
+  with_server(() => {
+    sit("ann", "tenor")
+    _ = say("ann", "hush")
+    _ = say("ann", "beats 4")
+    expect say("ann", "show 2") == ["! The room remembers verses 1 to 1."]
+    _ = hear_until("ann", "Verse 2,")
+    second = say("ann", "show")
+    for number in 3..=52 { _ = hear_until("ann", "Verse {number},") }
+    expect say("ann", "show 2") == second
+    expect say("ann", "show 1") == ["! The room remembers verses 2 to 52."]
+  })
+}
+
 test "a beat that's too short or too long is refused" {
   with_server(() => {
     expect scenarios.run_command(

@@ -8,6 +8,7 @@ pub type Refusal =
   | not_seated
   | not_leader
   | not_a_note
+  | no_such_verse(oldest: Int, newest: Int)
   | usage(example: Text)
 
 pub fn Refusal.explanation(self) -> Text {
@@ -20,6 +21,7 @@ pub fn Refusal.explanation(self) -> Text {
     :not_leader => "Only the leader can do that. Everyone who is seated gets a turn."
     :not_a_note =>
       "A note is fa, sol, la or mi, perhaps with + or -, or a pitch such as G4, or - or ?."
+    :no_such_verse(oldest, newest) => "The room remembers verses {oldest} to {newest}."
     :usage(example) => "Try it like this: {example}"
   }
 }

@@ -1,25 +1,29 @@
 // The state that all connections share. Each change tells the visitors about itself before it
 // commits, so they all hear of changes in the same order.
-import shared_state { SharedState, Tx }
+import shared_state { SharedState, Table, Tx }
 import ./commands { Request }
 import ./company { Company, Name }
 import ./display
-import ./outboxes { Outboxes }
 import ./notation { Mark }
+import ./outboxes { Outboxes }
 import ./refusal { Refusal }
 import ./rota { Rota }
-import ./song { Song }
+import ./song { Song, Verse }
+
+const verses_remembered = 50
 
 pub shared port Shared = SharedState<Room>
 
 pub type Room {
   song: Song,
+  past_verses: Table<Int, Verse> = Table(),  // by number
   company: Company = Company(),
   rota: Rota = Rota(),
   pub outboxes: Outboxes = Outboxes(),
 }
 
 fn Room.visit_tables(edit self, edit visitor: shared_state.Visitor) {
+  @past_verses.visit(edit visitor)
   @outboxes.visit(edit visitor)
 }
 
@@ -54,6 +58,11 @@ pub fn Room.depart(edit self, edit tx: Tx, name: Name) {
 // ## Singing
 
 pub fn Room.sing_beat(edit self, edit tx: Tx) {
+  if @song.is_on_last_beat() {
+    @past_verses.put(@song.verse.number, @song.verse)
+    @past_verses.remove(@song.verse.number - verses_remembered)
+  }
+
   @song.advance(@company.occupied(), @company.taste())
   if @song.beat == 0 {
     @change_rota(edit tx, turns => turns.begin_verse())
@@ -62,6 +71,13 @@ pub fn Room.sing_beat(edit self, edit tx: Tx) {
   }
 
   @tell_listeners(edit tx, display.beat_line(@song.verse, @song.beat))
+}
+
+fn Room.verse(self, number: Int) -> Verse {
+  current = @song.verse.number
+  if number == current { return @song.verse }
+  @past_verses.get(number)
+    else fail Refusal.no_such_verse(max(current - verses_remembered, 1), current)
 }
 
 fn Room.verse_heading(self) -> Text {
@@ -98,6 +114,7 @@ pub fn Room.answer(edit self, edit tx: Tx, name: Name, request: Request) {
     :help => @outboxes.tell(edit tx, name, commands.help)
     :who => @outboxes.tell(edit tx, name, display.seating(@company, @rota.leader()))
     :show => @outboxes.tell(edit tx, name, display.verse_score(@song.verse))
+    :show_verse(number) => @outboxes.tell(edit tx, name, display.verse_score(@verse(number)))
     :show_next =>
       @outboxes.tell(edit tx, name, display.full_score("The next verse, so far", @song.draft))
     :hush => {
