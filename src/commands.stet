@@ -4,6 +4,7 @@ import ./notation { Mark }
 import ./refusal { Refusal }
 import ./score { Section }
 import ./song
+import ./songbook { Title }
 import ./taste { Liking, Quality }
 
 // What a visitor asks of the room.
@@ -22,7 +23,12 @@ pub type Request =
   | prefer(Quality, Liking)
   | resize(song.Length)
 
-pub type Command = room(Request) | quit
+pub type Command =
+  | room(Request)
+  | save(verse: Int, title: Title)
+  | book(first: Int?)
+  | page(Int)
+  | quit
 
 pub const help = """
   join SECTION, leave  take over treble, alto, tenor or bass, or stand aside
@@ -38,8 +44,11 @@ pub const help = """
   show VERSE           see a recent verse again
   hush, listen         stop the beats while you type, and start them again
   who                  see who is here
+  book, book PAGE      list the songbook's newest pages, or those from PAGE on
+  page PAGE            read a page of the songbook
   quit                 go home
   For the leader:
+  save VERSE TITLE     keep this verse or a recent one in the songbook
   beats N              make all four parts N beats long, from {song.min_beats} to {song.max_beats}
   """
 
@@ -49,6 +58,14 @@ pub fn parse(line: [u8]) -> Command {
   text = line.utf8() else fail Refusal.unknown_command
   lowered = text.lower_ascii()
   match lowered.words().list() {
+    ["save", ..] => parse_save(text) else fail Refusal.usage(
+      "save 3 Morning Light (a verse, and a title of up to {songbook.max_title_length} characters)"
+    )
+    ["book"] => :book(none)
+    ["book", word] if parse_number(word) is some(number) => :book(number)
+    ["book", ..] => fail Refusal.usage("book, or book 21")
+    ["page", word] if parse_number(word) is some(number) => :page(number)
+    ["page", ..] => fail Refusal.usage("page 1")
     ["quit"] => :quit
     words => :room(parse_request(words))
   }
@@ -83,6 +100,13 @@ fn parse_request(words: [Str]) -> Request {
     ["beats", ..] => fail Refusal.usage("beats 24 (from {song.min_beats} to {song.max_beats})")
     else => fail Refusal.unknown_command
   }
+}
+
+// This reads the line as it was typed, since a title keeps its capitals.
+fn parse_save(text: Str) -> Command? {
+  words = text.words().list()
+  verse = try parse_number(try words.get(1))
+  :save(verse, try Title.of(words[2..].join(" ")))
 }
 
 fn parse_preference(words: [Str]) -> Request? {

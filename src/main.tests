@@ -1,6 +1,9 @@
 // These tests run the real main on a simulated network and clock.
 import tasks
-import server/scenarios { checkpoint, close, send_sigterm, wait, write_bytes, write_bytes_until }
+import server/scenarios {
+  checkpoint, close, power_loss, send_sigterm, set_disk_fault, start, wait, write_bytes,
+  write_bytes_until,
+}
 import ./pitch
 import ./score
 import ./taste
@@ -328,5 +331,74 @@ test "the leader sets the length of all four parts, from the next verse" {
     last_beats = hear_verse("ann", 2, beats: 18).last_items(2)
     expect last_beats.all(line => line.words().filter_map(pitch.from_name).size == 4)
     expect sung_by(:alto, last_beats)[1] == "■LA  E4"
+  })
+}
+
+// ## The songbook
+
+test "the leader saves a verse as it was sung, and it survives a power failure" {
+  with_server(() => {
+    sit("ann", "tenor")
+    sit("bo", "alto")
+    _ = say("bo", "write 1 - la")
+    _ = hear_verse("ann", 2)
+    favorite = say("ann", "show")
+    _ = say("ann", "clear")
+    _ = hear_until("ann", "3.01 ")
+
+    expect say("bo", "save 2 Mine")[0].starts_with("! Only the leader")
+    expect say("ann", "save 4 Soon") == ["! The room remembers verses 1 to 3."]
+    for line in ["save", "save 2", "save Morning Light", "save 2 a\u{1b}b"] {
+      expect say("ann", line)[0].starts_with("! Try it like this: save")
+    }
+
+    news = "* ann saves verse 2 as \"Morning Light\", on page 1 of the songbook."
+    expect say("ann", "save 2 Morning Light") == [news] and receive("bo") == [news]
+    expect say("ann", "save 3 morning light") == ["! Page 1 already has that title."]
+
+    power_loss()
+    start([])
+    enter("cy")
+    heading = "Page 1: \"Morning Light\", 16 beats, saved by ann"
+    expect say("cy", "book") == ["The songbook has 1 page.", heading]
+    expect say("cy", "page 1") == [heading] + favorite[1..]
+    expect say("cy", "page 2")[0].starts_with("! The songbook has no such page.")
+  })
+}
+
+test "the singing goes on when the disk is full, and the leader is told" {
+  with_server(() => {
+    sit("ann", "tenor")
+    set_disk_fault(:full)
+    expect say("ann", "save 1 Hope") == ["! That verse wasn't saved. It's safe to try again."]
+    expect hear_verse("ann", 2).size == 16
+    set_disk_fault(:ok)
+    expect say("ann", "save 1 Hope")[0].starts_with("* ann saves")
+  })
+}
+
+test "whatever fails, a page is saved whole or not at all, and one that was announced is kept" {
+  with_server(() => {
+    sit("ann", "tenor")
+    verse = say("ann", "show")
+    heard = simulate(() => say("ann", "save 1 Hope"))
+
+    enter("bo")
+    page = say("bo", "page 1")
+    was_announced = heard.any(line => line.starts_with("* ann saves"))
+    was_dropped = page[0].starts_with("! The songbook has no such page.")
+    expect page[1..] == verse[1..] or (was_dropped and not was_announced)
+  })
+}
+
+test "one address can't save without end" {
+  with_server(() => {
+    sit("ann", "tenor")
+    _ = say("ann", "hush")
+    for number in 1..=60 {
+      expect say("ann", "save 1 Take {number}")[0].starts_with("* ann saves")
+    }
+
+    expect say("ann", "save 1 Again") == ["! That's a lot of saving. Try again in a while."]
   })
 }

@@ -9,6 +9,10 @@ pub type Refusal =
   | not_leader
   | not_a_note
   | no_such_verse(oldest: Int, newest: Int)
+  | no_such_page
+  | title_taken(page: Int)
+  | book_full
+  | saving_too_often
   | usage(example: Text)
 
 pub fn Refusal.explanation(self) -> Text {
@@ -22,6 +26,10 @@ pub fn Refusal.explanation(self) -> Text {
     :not_a_note =>
       "A note is fa, sol, la or mi, perhaps with + or -, or a pitch such as G4, or - or ?."
     :no_such_verse(oldest, newest) => "The room remembers verses {oldest} to {newest}."
+    :no_such_page => "The songbook has no such page. Type book to see what it has."
+    :title_taken(page) => "Page {page} already has that title."
+    :book_full => "The songbook is full."
+    :saving_too_often => "That's a lot of saving. Try again in a while."
     :usage(example) => "Try it like this: {example}"
   }
 }

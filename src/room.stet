@@ -9,6 +9,7 @@ import ./outboxes { Outboxes }
 import ./refusal { Refusal }
 import ./rota { Rota }
 import ./song { Song, Verse }
+import ./songbook { Page, Title }
 
 const verses_remembered = 50
 
@@ -95,6 +96,14 @@ fn Room.tell_listeners(edit self, edit tx: Tx, message: Str) {
 
 fn Room.check_leader(self, name: Name) {
   if @rota.leader() != name { fail Refusal.not_leader }
+}
+
+// Returns the page that the leader wants to add to the songbook.
+pub fn Room.page_to_save(self, name: Name, number: Int, title: Title) -> Page {
+  claim if succeeds { @rota.leader() == name }
+
+  @check_leader(name)
+  Page { title, saved_by: name, chords: @verse(number).chords }
 }
 
 // Announces the new leader, if the change brings one.

@@ -1,17 +1,26 @@
 // Handles one connection: it asks for a name, and then passes lines between the visitor and the
 // room.
+import error
 import net
 import shared_state
 import tasks
 import server/listener
+import server/rate
+import server/rules
 import ./commands
 import ./company { Name }
+import ./display
 import ./outboxes
 import ./room { Shared }
-import ./refusal
+import ./score
+import ./songbook { database, Title }
+import ./refusal { Refusal }
 
 const max_line_size = 512
 const max_visitors = 256
+
+// Pages are never removed, so this keeps one address from filling the songbook in an afternoon.
+const saves = rate.Rate { name: "saves", n: 60, per: 1h }
 
 pub const options: listener.Options = listener.Options {
   max_connections: max_visitors,
@@ -50,9 +59,15 @@ pub fn handle_connection(edit connection: listener.Connection) {
       match commands.parse(line) {
         :room(request) =>
           shared_state.change(Shared, (room, tx) => room.answer(edit tx, name, request))
+        :save(verse, title) => save(name, connection.source(), verse, title)
+        :book(first) => reply(name, database.state().listing(first))
+        :page(number) => {
+          page = database.state().page(number)
+          reply(name, display.full_score(page.heading(number), page.chords.map(score.sketch_of)))
+        }
         :quit => return connection.send("Go well.\n")
       }
-    } catch refusal.Refusal(reason) {
+    } catch Refusal(reason) {
       reply(name, "! {reason.explanation()}")
     }
   }
@@ -76,6 +91,24 @@ fn admit(edit connection: listener.Connection) -> Presence? {
 
     return Presence { name }
   }
+}
+
+// The room hears of a page only once it's on disk. It's who led when they asked that counts, so the
+// lead may have moved on by then.
+fn save(name: Name, source: u64, verse: Int, title: Title) {
+  page = shared_state.read(Shared, room => room.page_to_save(name, verse, title))
+  if not rate.spend(saves, "{source}", 1) { fail Refusal.saving_too_often }
+  number = database.change(
+    rules.no_caller(),
+    (book, _) => book.add(page),
+  ) catch error.Error(failure) {
+    Log.line("can't save a page: {failure}")
+    outcome = if failure.had_no_effect() { "wasn't saved" } else { "may not have been saved" }
+    return reply(name, "! That verse {outcome}. It's safe to try again.")
+  }
+
+  news = "* {name} saves verse {verse} as \"{title}\", on page {number} of the songbook."
+  shared_state.change(Shared, (room, tx) => room.outboxes.tell_everyone(edit tx, news))
 }
 
 // A reply goes through the outbox too, so it keeps its place among the room's other lines.

@@ -1,0 +1,73 @@
+// The songbook, which is all that's kept on disk.
+import server/saved_state
+import server/store
+import ./company { Name }
+import ./refusal { Refusal }
+import ./score { Chord }
+
+pub const max_title_length = 60
+
+const max_pages = 10_000
+const pages_per_listing = 20
+
+// Everyone sees a title, so it can't hold anything that would move a terminal's cursor.
+pub type Title = Text where is_title(it)
+
+fn is_title(text: Str) -> Bool {
+  1 <= text.char_count() <= max_title_length
+    and not text.char_list().any(char => char < ' ' or char.is_unsafe_to_print())
+}
+
+pub data Page { title: Title, saved_by: Name, chords: List<Chord> }
+
+data PageIndexes { title: store.Index<Text> }
+
+PageIndexes is store.Indexes<Int, Page> {
+  fn add_keys(edit self, _number: Int, page: Page) { @title.add_unique(page.title.lower_ascii()) }
+}
+
+// Pages are numbered from 1, in the order that they were saved.
+pub type Songbook {
+  pages: store.Table<Int, Page, store.InMemory, PageIndexes> = store.Table(max_rows: max_pages),
+}
+
+pub Songbook is store.Tables
+
+pub Songbook is saved_state.Stored {
+  fn rules(before: Songbook, after: Songbook, edit tx: saved_state.Tx) {
+    tx.guard_rule(
+      "a page is never changed or removed",
+      after.pages.all_old_rows(before.pages, _ => false),
+    )
+  }
+}
+
+pub const database = saved_state.Database<Songbook>.new()
+
+// Returns the page's number. Since a title can be used only once, it's safe to try a save again.
+pub fn Songbook.add(edit self, page: Page) -> Int {
+  if @pages.find(indexes => indexes.title, page.title.lower_ascii()) is some((number, _)) {
+    fail Refusal.title_taken(number)
+  }
+
+  if @pages.size() >= max_pages { fail Refusal.book_full }
+  number = @pages.size() + 1
+  @pages.insert(number, page)
+  number
+}
+
+pub fn Songbook.page(self, number: Int) -> Page {
+  @pages.get(number) else fail Refusal.no_such_page
+}
+
+pub fn Page.heading(self, number: Int) -> Text {
+  "Page {number}: \"{@title}\", {@chords.size} beats, saved by {@saved_by}"
+}
+
+// Lists some pages from `first` on, or else the newest ones.
+pub fn Songbook.listing(self, first: Int?) -> Text {
+  start = first else @pages.size() - pages_per_listing + 1
+  rows = @pages.all().from(start).limit(pages_per_listing).to_list()
+  headings = rows.map(((number, page)) => page.heading(number))
+  (["The songbook has {@pages.size().with_noun("page", "pages")}."] + headings).join("\n")
+}
