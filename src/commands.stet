@@ -28,6 +28,7 @@ pub type Command =
   | save(verse: Int, title: Title)
   | book(first: Int?)
   | page(Int)
+  | call(page: Int)
   | quit
 
 pub const help = """
@@ -49,6 +50,7 @@ pub const help = """
   quit                 go home
   For the leader:
   save VERSE TITLE     keep this verse or a recent one in the songbook
+  call PAGE            sing a page of the songbook next, in place of the draft
   beats N              make all four parts N beats long, from {song.min_beats} to {song.max_beats}
   """
 
@@ -66,6 +68,8 @@ pub fn parse(line: [u8]) -> Command {
     ["book", ..] => fail Refusal.usage("book, or book 21")
     ["page", word] if parse_number(word) is some(number) => :page(number)
     ["page", ..] => fail Refusal.usage("page 1")
+    ["call", word] if parse_number(word) is some(number) => :call(number)
+    ["call", ..] => fail Refusal.usage("call 1")
     ["quit"] => :quit
     words => :room(parse_request(words))
   }

@@ -366,6 +366,25 @@ test "the leader saves a verse as it was sung, and it survives a power failure" 
   })
 }
 
+test "a page that's called is sung once as it was saved, and then the stand-ins are free again" {
+  with_server(() => {
+    sit("ann", "tenor")
+    sit("bo", "tenor")
+    saved = say("ann", "show")
+    for line in ["save 1 Old Hundred", "clear", "beats 4", "prefer open 0"] { _ = say("ann", line) }
+    _ = hear_until("ann", "2.01 ")
+
+    expect say("bo", "call 1")[0].starts_with("! Only the leader")
+    expect say("ann", "call 2")[0].starts_with("! The songbook has no such page.")
+    expect say("ann", "call 1") == ["* ann calls page 1, \"Old Hundred\", for the next verse."]
+    expect say("ann", "show").size == 6
+    _ = hear_until("ann", "3.01 ")
+    expect say("ann", "show")[1..] == saved[1..]
+    _ = hear_until("ann", "4.01 ")
+    expect say("ann", "show")[1..] != saved[1..]
+  })
+}
+
 test "the singing goes on when the disk is full, and the leader is told" {
   with_server(() => {
     sit("ann", "tenor")

@@ -106,6 +106,15 @@ pub fn Room.page_to_save(self, name: Name, number: Int, title: Title) -> Page {
   Page { title, saved_by: name, chords: @verse(number).chords }
 }
 
+pub fn Room.call_page(edit self, edit tx: Tx, name: Name, number: Int, page: Page) {
+  @check_leader(name)
+  @song.call(page.chords)
+  @outboxes.tell_everyone(
+    edit tx,
+    "* {name} calls page {number}, \"{page.title}\", for the next verse.",
+  )
+}
+
 // Announces the new leader, if the change brings one.
 fn Room.change_rota(edit self, edit tx: Tx, change: fn(edit Rota)) {
   last_leader = @rota.leader()

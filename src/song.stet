@@ -18,6 +18,7 @@ pub type Song {
   pub readonly beat: Int = 0,  // the one that's sounding, counted from 0
   pub readonly draft: List<Sketch>,
   pub readonly cut_beats: List<Sketch> = [],  // these come back if the draft is lengthened again
+  is_called: Bool = false,  // whether the draft is a page of the songbook that has yet to be sung
 }
   claim 0 <= @beat < @verse.chords.size and @draft.size > 0
   claim stand_ins.is_within_ranges(@verse.chords)
@@ -81,6 +82,17 @@ pub fn Song.resize(edit self, beats: Length) {
   @cut_beats = @draft.split_off(beats)
 }
 
+// Replaces the draft with a saved verse. The stand-ins sing it once as it was saved, and after that
+// they're free again.
+pub fn Song.call(edit self, chords: [Chord]) {
+  require not chords.is_empty()
+  claim @verse == old @verse and @beat == old @beat
+
+  @draft = chords.map(score.sketch_of)
+  @cut_beats = []
+  @is_called = true
+}
+
 // Moves on by a beat. Stand-ins keep out of the sections that are `occupied`, except to fill gaps.
 pub fn Song.advance(edit self, occupied: Parts<Bool>, liked: Taste) {
   // The next verse has all that people wrote, and it stays in the draft for the verses after that.
@@ -99,8 +111,10 @@ pub fn Song.advance(edit self, occupied: Parts<Bool>, liked: Taste) {
   }
 
   number = @verse.number + 1
-  chords = stand_ins.harmonize(@draft, occupied, liked, seed: number)
+  held = score.parts_by(section => @is_called or occupied.at(section))
+  chords = stand_ins.harmonize(@draft, held, liked, seed: number)
   @draft = chords.map(score.sketch_of)
   @verse = Verse { number, chords }
   @beat = 0
+  @is_called = false
 }

@@ -55,21 +55,12 @@ pub fn handle_connection(edit connection: listener.Connection) {
     ) else continue
     if line.trim().is_empty() { continue }
 
-    {
-      match commands.parse(line) {
-        :room(request) =>
-          shared_state.change(Shared, (room, tx) => room.answer(edit tx, name, request))
-        :save(verse, title) => save(name, connection.source(), verse, title)
-        :book(first) => reply(name, database.state().listing(first))
-        :page(number) => {
-          page = database.state().page(number)
-          reply(name, display.full_score(page.heading(number), page.chords.map(score.sketch_of)))
-        }
-        :quit => return connection.send("Go well.\n")
-      }
-    } catch Refusal(reason) {
+    next = carry_out(name, connection.source(), line) catch reason {
       reply(name, "! {reason.explanation()}")
+      continue
     }
+
+    if next is :go_home { return connection.send("Go well.\n") }
   }
 }
 
@@ -91,6 +82,27 @@ fn admit(edit connection: listener.Connection) -> Presence? {
 
     return Presence { name }
   }
+}
+
+type Next = stay | go_home
+
+fn carry_out(name: Name, source: u64, line: [u8]) -> Next {
+  match commands.parse(line) {
+    :room(request) => shared_state.change(Shared, (room, tx) => room.answer(edit tx, name, request))
+    :save(verse, title) => save(name, source, verse, title)
+    :book(first) => reply(name, database.state().listing(first))
+    :page(number) => {
+      page = database.state().page(number)
+      reply(name, display.full_score(page.heading(number), page.chords.map(score.sketch_of)))
+    }
+    :call(number) => {
+      page = database.state().page(number)
+      shared_state.change(Shared, (room, tx) => room.call_page(edit tx, name, number, page))
+    }
+    :quit => return :go_home
+  }
+
+  :stay
 }
 
 // The room hears of a page only once it's on disk. It's who led when they asked that counts, so the
