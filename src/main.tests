@@ -118,6 +118,18 @@ test "a visitor may listen in silence, and doesn't hold up a shutdown" {
   })
 }
 
+test "a flood is slowed down, and none of it is lost" {
+  with_server(() => {
+    enter("ann")
+    enter("bo")
+    since = checkpoint()
+    _ = exchange("ann", "prefer open 1\n".repeat(239) + "prefer steps 1\n")
+    heard = hear_until("bo", "prefers steps 1")
+    expect heard.count(line => line.starts_with("* ann prefers")) == 240
+    expect checkpoint().at - since.at >= 5000
+  })
+}
+
 // ## Singing
 
 test "the tune circles, a beat at a time" {

@@ -5,7 +5,7 @@ import tasks
 import ./company { Name }
 
 // A visitor who falls further behind than this is disconnected, so nobody is left with a gap.
-pub const max_outbox_size = 32 << 10
+pub const max_outbox_size = 64 << 10
 
 const output_added = tasks.Notify.new()
 

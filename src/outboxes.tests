@@ -3,11 +3,11 @@ test "a visitor who falls too far behind is told so, and hears nothing after the
   outboxes.open("slow")
   outboxes.open("quick")
   line = "x".repeat(1023)
-  for _ in 0..40 {
+  for _ in 0..70 {
     outboxes.tell_everyone(edit tx, line)
     expect outboxes.collect("quick") == Outbox { text: "{line}\n" }
   }
 
-  text = "{line}\n".repeat(32) + "You fell too far behind. Come again!\n"
+  text = "{line}\n".repeat(64) + "You fell too far behind. Come again!\n"
   expect outboxes.collect("slow") == Outbox { text, is_last: true }
 }

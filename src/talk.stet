@@ -19,6 +19,11 @@ import ./refusal { Refusal }
 const max_line_size = 512
 const max_visitors = 256
 
+// Most lines are announced to the whole room. An address that sends them faster than this is made
+// to wait, or it could overflow everyone else's outbox. A whole burst has to fit in one.
+const lines = rate.Rate { name: "lines", n: 40, per: 1s, burst: 40 }
+const pace_retry = 50ms
+
 // Pages are never removed, so this keeps one address from filling the songbook in an afternoon.
 const saves = rate.Rate { name: "saves", n: 60, per: 1h }
 
@@ -43,10 +48,7 @@ pub fn handle_connection(edit connection: listener.Connection) {
   connection.read_timeout = 10m
   connection.idle_timeout = forever  // A visitor may only listen.
   loop {
-    outbox = shared_state.change(Shared, (room, _) => room.outboxes.collect(name))
-    connection.send(outbox.text)
-    if outbox.is_last { return }
-
+    if not deliver(edit connection, name) { return }
     connection.mark_idle()
     line = connection.read_line_or(
       max_line_size,
@@ -55,6 +57,10 @@ pub fn handle_connection(edit connection: listener.Connection) {
     ) else continue
     if line.trim().is_empty() { continue }
 
+    while must_wait(edit connection) {
+      if not deliver(edit connection, name) { return }
+    }
+
     next = carry_out(name, connection.source(), line) catch reason {
       reply(name, "! {reason.explanation()}")
       continue
@@ -62,6 +68,22 @@ pub fn handle_connection(edit connection: listener.Connection) {
 
     if next is :go_home { return connection.send("Go well.\n") }
   }
+}
+
+// Sends what's in the visitor's outbox. Returns false if they've fallen too far behind to go on.
+fn deliver(edit connection: listener.Connection, name: Name) -> Bool {
+  outbox = shared_state.change(Shared, (room, _) => room.outboxes.collect(name))
+  connection.send(outbox.text)
+  not outbox.is_last
+}
+
+// Returns false if a line may be acted on now. Otherwise it pauses, and the caller asks again.
+fn must_wait(edit connection: listener.Connection) -> Bool {
+  if rate.spend(lines, "{connection.source()}", 1) { return false }
+  connection.flush()
+  if listener.is_draining() { fail listener.EndReason.draining }
+  if tasks.sleep(pace_retry) is not :woke { fail listener.EndReason.aborted }
+  true
 }
 
 // Asks until the visitor gives a name that's free. A line that isn't a name at all ends the
@@ -75,6 +97,7 @@ fn admit(edit connection: listener.Connection) -> Presence? {
       return none
     }
 
+    while must_wait(edit connection) {}
     shared_state.change(Shared, (room, tx) => room.arrive(edit tx, name)) catch reason {
       connection.send("! {reason.explanation()}\n")
       continue
