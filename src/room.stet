@@ -100,7 +100,7 @@ fn Room.check_leader(self, name: Name) {
 
 // Returns the page that the leader wants to add to the songbook.
 pub fn Room.page_to_save(self, name: Name, number: Int, title: Title) -> Page {
-  claim if succeeds { @rota.leader() == name }
+  claim if succeeds { @rota.leader() == name and result.saved_by == name }
 
   @check_leader(name)
   Page { title, saved_by: name, chords: @verse(number).chords }

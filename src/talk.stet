@@ -11,10 +11,10 @@ import ./commands
 import ./company { Name }
 import ./display
 import ./outboxes
+import ./refusal { Refusal }
 import ./room { Shared }
 import ./score
 import ./songbook { database, Title }
-import ./refusal { Refusal }
 
 const max_line_size = 512
 const max_visitors = 256
