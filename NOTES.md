@@ -15,3 +15,19 @@ The brief leaves these open. Each has the answer that the program gives today.
 5. Everyone who is listening hears the same beats, in the same order.
 6. Only the leader saves a verse, and everyone who stays seated gets a turn to lead.
 7. Once I'm told that a verse is in the songbook, it stays there as it was sung.
+
+## Other rules
+- A name is 1 to 16 letters (a to z) or digits, in lower case, and is held only while its visitor is connected. A first line that isn't a name closes the connection.
+- A section can have many singers. Of two writes to one beat, the later wins.
+- The first syllable of a `write` is placed by the note that it replaces, or by the middle of the section's range if there's none. Of two that are equally near, the lower is taken.
+- People can write from C0 to B8. The stand-ins' ranges are treble D4-G5, alto G3-C5, tenor D3-G4 and bass G2-C4.
+- The opening tune counts as written by a person.
+- Stand-ins vary their parts from verse to verse, and prefer to begin and end on a chord of C.
+- The room's preference is the rounded average of those present who have stated one, seated or not. It's 7 if nobody has.
+- A new singer joins the back of the line to lead, and keeps their place if they change section. If the leader stands aside or goes, the next in line leads at once, for the rest of that verse and three more.
+- Beats that `beats` cuts off come back if the verse is lengthened again. Stand-ins fill any that are new.
+- `call` replaces the whole draft, including what people had written in it. The page is sung once as it was saved, apart from edits made after the call.
+- The current verse and the 50 before it can be shown or saved.
+- A title is 1 to 60 characters, and can be used only once, ignoring the case of a to z. Pages are never removed.
+- A hushed visitor still hears of each new verse and of what people do.
+- The room holds 256 visitors, and the songbook 10,000 pages. An address may try 60 saves an hour, and is slowed to 40 lines a second. A visitor is disconnected for a line over 512 bytes, or for falling 64 KB behind.
