@@ -30,4 +30,4 @@ The brief leaves these open. Each has the answer that the program gives today.
 - The current verse and the 50 before it can be shown or saved.
 - A title is 1 to 60 characters, and can be used only once, ignoring the case of a to z. Pages are never removed.
 - A hushed visitor still hears of each new verse and of what people do.
-- The room holds 256 visitors, and the songbook 10,000 pages. An address may try 60 saves an hour, and is slowed to 40 lines a second. A visitor is disconnected for a line over 512 bytes, or for falling 64 KB behind.
+- The room holds 256 visitors, and the songbook 10,000 pages. An address may try 60 saves an hour, and is slowed to 40 lines a second. The whole room is slowed to 80, and then those who are waiting are heard in a random order. A visitor is disconnected for a line over 512 bytes, or for falling 64 KB behind.

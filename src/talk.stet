@@ -11,6 +11,7 @@ import ./commands
 import ./company { Name }
 import ./display
 import ./outboxes
+import ./pace
 import ./refusal { Refusal }
 import ./room { Shared }
 import ./score
@@ -18,11 +19,6 @@ import ./songbook { database, Title }
 
 const max_line_size = 512
 const max_visitors = 256
-
-// Most lines are announced to the whole room. An address that sends them faster than this is made
-// to wait, or it could overflow everyone else's outbox. A whole burst has to fit in one.
-const lines = rate.Rate { name: "lines", n: 40, per: 1s, burst: 40 }
-const pace_retry = 50ms
 
 // Pages are never removed, so this keeps one address from filling the songbook in an afternoon.
 const saves = rate.Rate { name: "saves", n: 60, per: 1h }
@@ -79,10 +75,10 @@ fn deliver(edit connection: listener.Connection, name: Name) -> Bool {
 
 // Returns false if a line may be acted on now. Otherwise it pauses, and the caller asks again.
 fn must_wait(edit connection: listener.Connection) -> Bool {
-  if rate.spend(lines, "{connection.source()}", 1) { return false }
+  if pace.admit_line(connection.source()) { return false }
   connection.flush()
   if listener.is_draining() { fail listener.EndReason.draining }
-  if tasks.sleep(pace_retry) is not :woke { fail listener.EndReason.aborted }
+  if tasks.sleep(pace.retry_delay()) is not :woke { fail listener.EndReason.aborted }
   true
 }
 
