@@ -18,7 +18,7 @@ pub type Song {
   pub readonly beat: Int = 0,  // the one that's sounding, counted from 0
   pub readonly draft: List<Sketch>,
   pub readonly cut_beats: List<Sketch> = [],  // these come back if the draft is lengthened again
-  is_called: Bool = false,  // whether the draft is a page of the songbook that has yet to be sung
+  pub readonly is_called: Bool = false,  // whether the draft is a saved page that's yet to be sung
 }
   claim 0 <= @beat < @verse.chords.size and @draft.size > 0
   claim stand_ins.is_within_ranges(@verse.chords)
@@ -28,6 +28,18 @@ pub type Song {
     @verse == old @verse or (old @is_on_last_beat() and @beat == 0)
   }
 
+  // A page that's been called stays called until a verse begins.
+  claim every method except [advance] {
+    if old @is_called { @is_called }
+  }
+
+// The draft has exactly the notes of `chords`, with no gaps.
+pub spec fn is_draft_of(draft: [Sketch], chords: [Chord]) -> Bool {
+  draft.size == chords.size and every beat in 0..draft.size {
+    every section: Section { draft[beat].at(section) == chords[beat].at(section) }
+  }
+}
+
 pub fn Song.new() -> Song {
   draft = score.opening_tune()
   if draft.is_empty() { panic("the opening tune has notes") }
@@ -35,7 +47,11 @@ pub fn Song.new() -> Song {
   Song { verse: Verse { number: 1, chords }, draft: chords.map(score.sketch_of) }
 }
 
-pub fn Song.is_on_last_beat(self) -> Bool { @beat == @verse.chords.size - 1 }
+pub fn Song.is_on_last_beat(self) -> Bool {
+  claim result == (@beat + 1 == @verse.chords.size)
+
+  @beat == @verse.chords.size - 1
+}
 
 pub fn Song.drafted_pitch(self, section: Section, beat: Size) -> Pitch? {
   (try (try @draft.get(beat)).at(section)).pitch()
@@ -45,6 +61,7 @@ pub fn Song.drafted_pitch(self, section: Section, beat: Size) -> Pitch? {
 // stand-in.
 pub fn Song.write(edit self, section: Section, first: Size, notes: [Note?]) {
   claim @verse == old @verse and @beat == old @beat and @draft.size == old @draft.size
+  claim @cut_beats == old @cut_beats and @is_called == old @is_called
   claim succeeds == (first + notes.size <= @draft.size)
 
   // The notes land where they were aimed, and nothing else moves.
@@ -72,10 +89,14 @@ pub fn Song.write(edit self, section: Section, first: Size, notes: [Note?]) {
 
 pub fn Song.resize(edit self, beats: Length) {
   claim @verse == old @verse and @beat == old @beat and @draft.size == beats
+  claim @is_called == old @is_called
 
   // Nobody's notes are lost.
   spec before = old @draft + old @cut_beats
   claim (@draft + @cut_beats)[..before.size] == before
+
+  // Any beats beyond those are left to the stand-ins.
+  claim every sketch in (@draft + @cut_beats)[before.size..] { sketch == score.blank }
 
   @draft.extend(@cut_beats)
   @draft.grow_to(beats, score.blank)
@@ -87,6 +108,9 @@ pub fn Song.resize(edit self, beats: Length) {
 pub fn Song.call(edit self, chords: [Chord]) {
   require not chords.is_empty()
   claim @verse == old @verse and @beat == old @beat
+
+  // The draft is the page, and nothing is left of the tune before it.
+  claim is_draft_of(@draft, chords) and @cut_beats.is_empty() and @is_called
 
   @draft = chords.map(score.sketch_of)
   @cut_beats = []
@@ -103,6 +127,17 @@ pub fn Song.advance(edit self, occupied: Parts<Bool>, liked: Taste) {
       and stand_ins.keeps_writing(@draft, @verse.chords)
   } else {
     @beat == old @beat + 1 and @verse == old @verse and @draft == old @draft
+  }
+
+  claim @cut_beats == old @cut_beats
+  claim @is_called == (old @is_called and not old @is_on_last_beat())
+  claim if old @is_on_last_beat() { is_draft_of(@draft, @verse.chords) }
+
+  // Stand-ins change nothing in an occupied section, or in a page that's been called.
+  claim every section: Section {
+    if old @is_on_last_beat() and (occupied.at(section) or old @is_called) {
+      stand_ins.keeps_supplied(old @draft, @verse.chords, section)
+    }
   }
 
   if not @is_on_last_beat() {

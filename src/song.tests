@@ -58,3 +58,26 @@ test "beats that are cut come back as they were, and new ones are filled in ever
     chord => Section.all.all(part => chord.at(part) is :supplied(_))
   )
 }
+
+// Eight beats with a person's tune in the treble, which the stand-ins harmonized to another taste.
+fn saved_page() -> List<Chord> {
+  draft = List.filled(8, Parts { ..score.blank, treble: high_c })
+  stand_ins.harmonize(draft, nobody, Taste { open: 0, steps: 0 }, 99)
+}
+
+test "lengthening a page that was called brings back nothing of the tune before it" {
+  var song = Song()
+  song.resize(4)
+  song.call(saved_page())
+  song.resize(16)
+  expect song.draft == saved_page().map(score.sketch_of) + List.filled(8, score.blank)
+}
+
+test "an edit to a page that was called leaves the rest of it to be sung as it was saved" {
+  var song = Song(), expected = saved_page()
+  song.call(saved_page())
+  song.write(:alto, 2, [Note.rest])
+  song.finish_verse()
+  expected[2].alto = :rest
+  expect song.verse.chords == expected
+}

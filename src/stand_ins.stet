@@ -51,11 +51,25 @@ pub spec fn keeps_writing(draft: [Sketch], chords: [Chord]) -> Bool {
   }
 }
 
+// Every stand-in's note that `draft` has in this section is in `chords`, on the same beat. The
+// exception is one that's out of range, which only a page saved under other ranges could bring.
+pub spec fn keeps_supplied(draft: [Sketch], chords: [Chord], section: Section) -> Bool {
+  chords.size == draft.size and every beat in 0..draft.size {
+    if draft[beat].at(section) is some(:supplied(sung))
+        and section.lowest <= sung <= section.highest {
+      chords[beat].at(section) == :supplied(sung)
+    }
+  }
+}
+
 // Completes a draft. In a section that's `held`, earlier stand-in notes stay too, and only the gaps
 // are filled. The same seed gives the same music.
 pub fn harmonize(draft: [Sketch], held: Parts<Bool>, liked: Taste, seed: Int) -> List<Chord> {
   claim is_within_ranges(result)
   claim keeps_writing(draft, result)
+  claim every section: Section {
+    if held.at(section) { keeps_supplied(draft, result, section) }
+  }
 
   lines = compose(draft, held, liked, seed)
   List.filled_by(draft.size, beat => score.parts_by(section => {
