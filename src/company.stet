@@ -19,6 +19,10 @@ pub data Visitor {
 
 pub type Company { pub readonly visitors: List<Visitor> = [] }
 
+pub spec fn Company.has_seated(self, name: Name, section: Section) -> Bool {
+  any visitor in @visitors { visitor.name == name and visitor.seat == section }
+}
+
 pub fn Company.new() -> Company { Company {} }
 
 pub fn Company.arrive(edit self, name: Name) {

@@ -18,8 +18,22 @@ pub fn parse_mark(word: Str) -> Mark? {
   :exact(try pitch.from_name(word))
 }
 
+// This is a note that someone could mean by the mark. It leaves open which octave a syllable is in.
+pub spec fn stands_for(mark: Mark, note: Note?) -> Bool {
+  match mark {
+    :sung(syllable, _) => note is some(:written(sung)) and pitch.syllable(sung) == syllable
+    :exact(sung) => note == Note.written(sung)
+    :rest => note == Note.rest
+    :gap => note is none
+  }
+}
+
 // Returns a note for each mark, or none for a gap. The first syllable is placed by `start`.
 pub fn resolve(marks: [Mark], start: Pitch) -> List<Note?> {
+  claim if succeeds {
+    result.size == marks.size and every index, mark in marks { stands_for(mark, result[index]) }
+  }
+
   var notes = List<Note?>(), previous = start
   for mark in marks {
     note: Note? = match mark {

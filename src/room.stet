@@ -8,8 +8,10 @@ import ./notation { Mark }
 import ./outboxes { Outboxes }
 import ./refusal { Refusal }
 import ./rota { Rota }
+import ./score { Section }
 import ./song { Song, Verse }
 import ./songbook { Page, Title }
+import ./stand_ins
 
 const verses_remembered = 50
 
@@ -22,6 +24,16 @@ pub type Room {
   rota: Rota = Rota(),
   pub outboxes: Outboxes = Outboxes(),
 }
+  // Nothing that anyone does changes the verse that's being sung, or moves it on.
+  claim every method except [sing_beat] {
+    @song.verse == old @song.verse and @song.beat == old @song.beat
+  }
+
+  // Coming, going and the rest leave the whole song alone.
+  claim every method except [sing_beat, answer, write, call_page] { @song == old @song }
+
+  // What people wrote is changed only by a request or a call, whose own claims say how.
+  claim every method except [answer, write, call_page] { @song.has_same_writing(old @song) }
 
 fn Room.visit_tables(edit self, edit visitor: shared_state.Visitor) {
   @past_verses.visit(edit visitor)
@@ -59,6 +71,26 @@ pub fn Room.depart(edit self, edit tx: Tx, name: Name) {
 // ## Singing
 
 pub fn Room.sing_beat(edit self, edit tx: Tx) {
+  // The song moves on by one beat, and a new verse has everything that people wrote for it.
+  claim if old @song.is_on_last_beat() {
+    @song.beat == 0
+      and @song.verse.number == old @song.verse.number + 1
+      and stand_ins.keeps_writing(old @song.draft, @song.verse.chords)
+  } else {
+    @song.beat == old @song.beat + 1
+      and @song.verse == old @song.verse
+      and @song.draft == old @song.draft
+      and @song.is_called == old @song.is_called
+  }
+
+  // Stand-ins change nothing in a section where someone sits, or in a page that's been called.
+  claim every section: Section {
+    is_occupied = any visitor in @company.visitors { visitor.seat == section }
+    if old @song.is_on_last_beat() and (is_occupied or old @song.is_called) {
+      stand_ins.keeps_supplied(old @song.draft, @song.verse.chords, section)
+    }
+  }
+
   if @song.is_on_last_beat() {
     @past_verses.put(@song.verse.number, @song.verse)
     @past_verses.remove(@song.verse.number - verses_remembered)
@@ -107,6 +139,14 @@ pub fn Room.page_to_save(self, name: Name, number: Int, title: Title) -> Page {
 }
 
 pub fn Room.call_page(edit self, edit tx: Tx, name: Name, number: Int, page: Page) {
+  // The leader can always call a page, and nobody else can.
+  claim succeeds == (old @rota.leader() == name)
+  claim if succeeds {
+    song.is_draft_of(@song.draft, page.chords) and @song.cut_beats.is_empty() and @song.is_called
+  } else {
+    @song == old @song
+  }
+
   @check_leader(name)
   @song.call(page.chords)
   @outboxes.tell_everyone(
@@ -126,8 +166,58 @@ fn Room.change_rota(edit self, edit tx: Tx, change: fn(edit Rota)) {
 
 // ## Requests
 
+// The draft has a note for each of `marks` in this section, from beat `first` on.
+spec fn is_rewritten(
+  before: Song,
+  after: Song,
+  section: Section,
+  first: Int,
+  marks: [Mark],
+) -> Bool {
+  differs_only_in(before, after, section, first, first + marks.size)
+    and every offset, mark in marks {
+      notation.stands_for(mark, after.draft[first + offset].at(section))
+    }
+}
+
+spec fn is_cleared(before: Song, after: Song, section: Section) -> Bool {
+  differs_only_in(before, after, section, 0, before.draft.size)
+    and every sketch in after.draft { sketch.at(section) is none }
+}
+
+// The beats `first..end` are in the draft, and all is as it was except this section of them.
+spec fn differs_only_in(before: Song, after: Song, section: Section, first: Int, end: Int) -> Bool {
+  after.draft.size == before.draft.size
+    and 0 <= first <= end <= after.draft.size
+    and after.cut_beats == before.cut_beats
+    and after.is_called == before.is_called
+    and every beat in 0..after.draft.size {
+      every part: Section {
+        (part == section and first <= beat < end)
+          or after.draft[beat].at(part) == before.draft[beat].at(part)
+      }
+    }
+}
+
 // A refusal leaves the room as it was, since the change that it's in is dropped.
 pub fn Room.answer(edit self, edit tx: Tx, name: Name, request: Request) {
+  // Only these three requests touch the song, and a new length loses nobody's notes.
+  claim match request {
+    :write(first, marks) if succeeds => any section: Section {
+      @company.has_seated(name, section) and is_rewritten(old @song, @song, section, first, marks)
+    }
+    :clear if succeeds => any section: Section {
+      @company.has_seated(name, section) and is_cleared(old @song, @song, section)
+    }
+    :resize(beats) if succeeds => @song.draft.size == beats
+      and @song.has_same_writing(old @song)
+      and @song.is_called == old @song.is_called
+    else => @song == old @song
+  }
+
+  // The leader can always change the length, and nobody else can.
+  claim if request is :resize(_) { succeeds == (old @rota.leader() == name) }
+
   match request {
     :help => @outboxes.tell(edit tx, name, commands.help)
     :who => @outboxes.tell(edit tx, name, display.seating(@company, @rota.leader()))
@@ -174,6 +264,14 @@ pub fn Room.answer(edit self, edit tx: Tx, name: Name, request: Request) {
 }
 
 fn Room.write(edit self, edit tx: Tx, name: Name, first: Size, marks: [Mark]) {
+  claim if succeeds {
+    any section: Section {
+      @company.has_seated(name, section) and is_rewritten(old @song, @song, section, first, marks)
+    }
+  } else {
+    @song == old @song
+  }
+
   section = @company.seat_of(name)
 
   // The first syllable is placed by the note that it replaces, if there is one.

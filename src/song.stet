@@ -28,10 +28,32 @@ pub type Song {
     @verse == old @verse or (old @is_on_last_beat() and @beat == 0)
   }
 
+  // Only a write or a call changes what people wrote.
+  claim every method except [write, call] { @has_same_writing(old self) }
+
   // A page that's been called stays called until a verse begins.
   claim every method except [advance] {
     if old @is_called { @is_called }
   }
+
+// The note or rest that a person has on this beat, whether it's in the draft or has been cut off.
+pub spec fn Song.writing_at(self, beat: Int, section: Section) -> Note? {
+  sketches = @draft + @cut_beats
+  if not (0 <= beat < sketches.size) { return none }
+  match sketches[beat].at(section) {
+    some(:written(_)) | some(:rest) => sketches[beat].at(section)
+    some(:supplied(_)) | none => none
+  }
+}
+
+// Nothing that people wrote has been added, changed or lost.
+pub spec fn Song.has_same_writing(self, before: Song) -> Bool {
+  every beat: Int {
+    every section: Section {
+      @writing_at(beat, section) == before.writing_at(beat, section)
+    }
+  }
+}
 
 // The draft has exactly the notes of `chords`, with no gaps.
 pub spec fn is_draft_of(draft: [Sketch], chords: [Chord]) -> Bool {
