@@ -24,6 +24,20 @@ pub type Room {
   rota: Rota = Rota(),
   pub outboxes: Outboxes = Outboxes(),
 }
+  // Each verse that's remembered is filed under its own number.
+  claim every number: Int {
+    if @past_verses.get(number) is some(past) { past.number == number }
+  }
+
+  // A verse is remembered as it was sung, until it's forgotten.
+  claim every method {
+    every number: Int {
+      if @past_verses.get(number) is some(past) {
+        past == old @song.verse or (old @past_verses).get(number) == past
+      }
+    }
+  }
+
   // Nothing that anyone does changes the verse that's being sung, or moves it on.
   claim every method except [sing_beat] {
     @song.verse == old @song.verse and @song.beat == old @song.beat
@@ -83,6 +97,11 @@ pub fn Room.sing_beat(edit self, edit tx: Tx) {
       and @song.is_called == old @song.is_called
   }
 
+  // The verse that has just ended can still be saved.
+  claim if old @song.is_on_last_beat() {
+    @past_verses.get(old @song.verse.number) == old @song.verse
+  }
+
   // Stand-ins change nothing in a section where someone sits, or in a page that's been called.
   claim every section: Section {
     is_occupied = any visitor in @company.visitors { visitor.seat == section }
@@ -133,6 +152,21 @@ fn Room.check_leader(self, name: Name) {
 // Returns the page that the leader wants to add to the songbook.
 pub fn Room.page_to_save(self, name: Name, number: Int, title: Title) -> Page {
   claim if succeeds { @rota.leader() == name and result.saved_by == name }
+
+  // The leader can save any verse that's remembered, and the page is the one that they asked for.
+  spec asked = if number == @song.verse.number {
+    some(@song.verse)
+  } else {
+    @past_verses.get(number)
+  }
+
+  claim succeeds == (@rota.leader() == name and asked is not none)
+  claim if succeeds {
+    asked is some(verse)
+      and verse.number == number
+      and result.chords == verse.chords
+      and result.title == title
+  }
 
   @check_leader(name)
   Page { title, saved_by: name, chords: @verse(number).chords }

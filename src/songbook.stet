@@ -35,10 +35,11 @@ pub Songbook is store.Tables
 
 pub Songbook is saved_state.Stored {
   fn rules(before: Songbook, after: Songbook, edit tx: saved_state.Tx) {
-    tx.guard_rule(
+    kept = tx.keeps_rule(
       "a page is never changed or removed",
       after.pages.all_old_rows(before.pages, _ => false),
     )
+    proved require kept
   }
 }
 
@@ -46,6 +47,10 @@ pub const database = saved_state.Database<Songbook>.new()
 
 // Returns the page's number. Since a title can be used only once, it's safe to try a save again.
 pub fn Songbook.add(edit self, page: Page) -> Int {
+  claim if succeeds {
+    not (old self).pages.has(result) and @pages.get(result) == page
+  }
+
   if @pages.find(indexes => indexes.title, page.title.lower_ascii()) is some((number, _)) {
     fail Refusal.title_taken(number)
   }
@@ -57,6 +62,8 @@ pub fn Songbook.add(edit self, page: Page) -> Int {
 }
 
 pub fn Songbook.page(self, number: Int) -> Page {
+  claim if @pages.get(number) is some(saved) { succeeds and result == saved } else { fails }
+
   @pages.get(number) else fail Refusal.no_such_page
 }
 

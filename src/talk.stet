@@ -7,6 +7,7 @@ import tasks
 import server/listener
 import server/rate
 import server/rules
+import server/saved_state
 import ./commands
 import ./company { Name }
 import ./display
@@ -127,6 +128,15 @@ fn carry_out(name: Name, source: u64, line: [u8]) -> Next {
 // The room hears of a page only once it's on disk. It's who led when they asked that counts, so the
 // lead may have moved on by then.
 fn save(name: Name, source: u64, verse: Int, title: Title) {
+  // The page is the one that this visitor asked for, and it's announced only once it's stored.
+  claim before songbook.Songbook.add(_, page) {
+    room.Room.page_to_save(_, name, verse, title) returned page
+  }
+
+  claim before outboxes.Outboxes.tell_everyone(_, _, _) {
+    songbook.Songbook.add returned _ and saved_state.Database.change returned _
+  }
+
   page = shared_state.read(Shared, room => room.page_to_save(name, verse, title))
   if not rate.spend(saves, "{source}", 1) { fail Refusal.saving_too_often }
   number = database.change(
