@@ -18,9 +18,26 @@ pub data Visitor {
 }
 
 pub type Company { pub readonly visitors: List<Visitor> = [] }
+  // No two visitors have the same name.
+  claim every one in 0..@visitors.size {
+    every other in 0..one { @visitors[one].name != @visitors[other].name }
+  }
 
 pub spec fn Company.has_seated(self, name: Name, section: Section) -> Bool {
   any visitor in @visitors { visitor.name == name and visitor.seat == section }
+}
+
+pub spec fn Company.is_seated(self, name: Name) -> Bool {
+  any visitor in @visitors { visitor.name == name and visitor.seat is not none }
+}
+
+// Everyone but `name` sits where they did.
+pub spec fn Company.has_moved_only(self, before: Company, name: Name) -> Bool {
+  every other: Name {
+    every section: Section {
+      other == name or @has_seated(other, section) == before.has_seated(other, section)
+    }
+  }
 }
 
 pub fn Company.new() -> Company { Company {} }
@@ -49,6 +66,8 @@ pub fn Company.set_seat(edit self, name: Name, seat: Section?) {
 }
 
 pub fn Company.seat_of(self, name: Name) -> Section {
+  claim if succeeds { @has_seated(name, result) } else { not @is_seated(name) }
+
   @visitors[@position(name)].seat else fail Refusal.not_seated
 }
 

@@ -34,6 +34,9 @@ pub fn resolve(marks: [Mark], start: Pitch) -> List<Note?> {
     result.size == marks.size and every index, mark in marks { stands_for(mark, result[index]) }
   }
 
+  // Only a syllable can go off the scale.
+  claim succeeds or any mark in marks { mark is :sung(_, _) }
+
   var notes = List<Note?>(), previous = start
   for mark in marks {
     note: Note? = match mark {

@@ -24,6 +24,12 @@ pub type Room {
   rota: Rota = Rota(),
   pub outboxes: Outboxes = Outboxes(),
 }
+  // The line to lead holds exactly those who are seated.
+  claim every name: Name { @rota.line.has(name) == @company.is_seated(name) }
+
+  // Nothing that anyone else does puts off a seated singer's turn to lead.
+  claim every method { @rota.is_closer_by(old @rota, 0) }
+
   // Each verse that's remembered is filed under its own number.
   claim every number: Int {
     if @past_verses.get(number) is some(past) { past.number == number }
@@ -59,6 +65,8 @@ pub fn new() -> SharedState<Room> { shared_state.new(Room { song: Song() }, Room
 // ## Coming and going
 
 pub fn Room.arrive(edit self, edit tx: Tx, name: Name) {
+  claim @company.has_moved_only(old @company, name)
+
   @company.arrive(name)
   @outboxes.tell_everyone(edit tx, "* {name} comes in.")
   @outboxes.open(name)
@@ -76,10 +84,13 @@ pub fn Room.arrive(edit self, edit tx: Tx, name: Name) {
 }
 
 pub fn Room.depart(edit self, edit tx: Tx, name: Name) {
+  claim @company.has_moved_only(old @company, name)
+  claim not @company.is_seated(name)
+
   @company.depart(name)
   @outboxes.close(name)
   @outboxes.tell_everyone(edit tx, "* {name} goes home.")
-  @change_rota(edit tx, turns => turns.withdraw(name))
+  change_rota(edit @rota, edit @outboxes, edit tx, turns => turns.withdraw(name))
 }
 
 // ## Singing
@@ -95,6 +106,14 @@ pub fn Room.sing_beat(edit self, edit tx: Tx) {
       and @song.verse == old @song.verse
       and @song.draft == old @song.draft
       and @song.is_called == old @song.is_called
+  }
+
+  // Each new verse brings every waiting singer's turn a verse closer.
+  claim @company == old @company
+  claim if old @song.is_on_last_beat() {
+    @rota.is_closer_by(old @rota, 1)
+  } else {
+    @rota == old @rota
   }
 
   // The verse that has just ended can still be saved.
@@ -117,7 +136,7 @@ pub fn Room.sing_beat(edit self, edit tx: Tx) {
 
   @song.advance(@company.occupied(), @company.taste())
   if @song.beat == 0 {
-    @change_rota(edit tx, turns => turns.begin_verse())
+    change_rota(edit @rota, edit @outboxes, edit tx, turns => turns.begin_verse())
     @outboxes.tell_everyone(edit tx, @verse_heading())
     @tell_listeners(edit tx, display.column_names())
   }
@@ -190,11 +209,11 @@ pub fn Room.call_page(edit self, edit tx: Tx, name: Name, number: Int, page: Pag
 }
 
 // Announces the new leader, if the change brings one.
-fn Room.change_rota(edit self, edit tx: Tx, change: fn(edit Rota)) {
-  last_leader = @rota.leader()
-  change(edit @rota)
-  if @rota.leader() is some(leader) and last_leader != leader {
-    @outboxes.tell_everyone(edit tx, "* {leader} steps into the square to lead.")
+fn change_rota(edit turns: Rota, edit outgoing: Outboxes, edit tx: Tx, change: fn(edit Rota)) {
+  last_leader = turns.leader()
+  change(edit turns)
+  if turns.leader() is some(leader) and last_leader != leader {
+    outgoing.tell_everyone(edit tx, "* {leader} steps into the square to lead.")
   }
 }
 
@@ -249,6 +268,22 @@ pub fn Room.answer(edit self, edit tx: Tx, name: Name, request: Request) {
     else => @song == old @song
   }
 
+  // Anyone can take a seat or give it up, and nobody can be moved by someone else.
+  claim @company.has_moved_only(old @company, name)
+  claim match request {
+    :join(section) => succeeds and @company.has_seated(name, section)
+    :leave => not @company.is_seated(name)
+    else => @rota == old @rota
+  }
+
+  // A seated singer can always clear their part, or write pitches, rests and gaps that fit.
+  claim match request {
+    :clear => succeeds == @company.is_seated(name)
+    :write(first, marks) if every mark in marks { mark is not :sung(_, _) } =>
+      succeeds == (@company.is_seated(name) and first + marks.size <= @song.draft.size)
+    else => true
+  }
+
   // The leader can always change the length, and nobody else can.
   claim if request is :resize(_) { succeeds == (old @rota.leader() == name) }
 
@@ -270,13 +305,13 @@ pub fn Room.answer(edit self, edit tx: Tx, name: Name, request: Request) {
     :join(section) => {
       @company.set_seat(name, section)
       @outboxes.tell_everyone(edit tx, "* {name} joins the {section.name} section.")
-      @change_rota(edit tx, turns => turns.enter(name))
+      change_rota(edit @rota, edit @outboxes, edit tx, turns => turns.enter(name))
     }
     :leave => {
       section = @company.seat_of(name)
       @company.set_seat(name, none)
       @outboxes.tell_everyone(edit tx, "* {name} leaves the {section.name} section.")
-      @change_rota(edit tx, turns => turns.withdraw(name))
+      change_rota(edit @rota, edit @outboxes, edit tx, turns => turns.withdraw(name))
     }
     :write(first, marks) => @write(edit tx, name, first, marks)
     :clear => {

@@ -10,9 +10,30 @@ pub type Rota {
   claim 0 <= @verses_led <= verses_per_turn
   claim every name in @line { @line.count(other => other == name) == 1 }
 
+  // Nobody's turn is ever put off.
+  claim every method { @is_closer_by(old self, 0) }
+
 pub fn Rota.new() -> Rota { Rota {} }
 
-pub fn Rota.leader(self) -> Name? { @line.first() }
+pub fn Rota.leader(self) -> Name? {
+  claim result == @line.get(0)
+
+  @line.first()
+}
+
+// How many more verses have to begin before the singer at this place in line leads.
+pub spec fn Rota.wait_at(self, place: Int) -> Int {
+  if place == 0 { 0 } else { place * verses_per_turn + 1 - @verses_led }
+}
+
+// Everyone who was waiting to lead and is still in line has at least `verses` fewer to wait.
+pub spec fn Rota.is_closer_by(self, before: Rota, verses: Int) -> Bool {
+  every was in 1..before.line.size {
+    every place in 0..@line.size {
+      if @line[place] == before.line[was] { @wait_at(place) <= before.wait_at(was) - verses }
+    }
+  }
+}
 
 // Someone who is already in line keeps their place.
 pub fn Rota.enter(edit self, name: Name) {
@@ -30,6 +51,11 @@ pub fn Rota.withdraw(edit self, name: Name) {
 
   if @leader() == name { @verses_led = 0 }
   @line.retain(other => other != name)
+
+  // A name is in line only once, so those behind it move up by exactly one place.
+  spec before = old @line
+  prove if before.find(name) is some(place) { @line == before[..place] + before[place + 1..] }
+  prove before.has(name) or @line == before
 }
 
 pub fn Rota.begin_verse(edit self) {
@@ -41,6 +67,8 @@ pub fn Rota.begin_verse(edit self) {
       @line[place - 1] == (old @line)[place]
     }
   }
+
+  claim @is_closer_by(old self, 1)
 
   // Nobody drops out of the line.
   claim is_permutation(@line, old @line)
