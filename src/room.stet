@@ -116,6 +116,13 @@ pub fn Room.sing_beat(edit self, edit tx: Tx) {
     @rota == old @rota
   }
 
+  // Every listener is sent this same beat, unless they've fallen too far behind to be sent more.
+  claim every visitor in @company.visitors {
+    if visitor.is_listening {
+      @outboxes.has_latest(visitor.name, display.beat_line(@song.verse, @song.beat))
+    }
+  }
+
   // The verse that has just ended can still be saved.
   claim if old @song.is_on_last_beat() {
     @past_verses.get(old @song.verse.number) == old @song.verse
@@ -157,7 +164,19 @@ fn Room.verse_heading(self) -> Text {
 }
 
 fn Room.tell_listeners(edit self, edit tx: Tx, message: Str) {
-  for visitor in @company.visitors {
+  claim every visitor in @company.visitors {
+    if visitor.is_listening { @outboxes.has_told(old @outboxes, visitor.name, message) }
+  }
+
+  for done, visitor in @company.visitors {
+    invariant every index, each in @company.visitors {
+      if index < done and each.is_listening {
+        @outboxes.has_told(old @outboxes, each.name, message)
+      } else {
+        @outboxes.of(each.name) == (old @outboxes).of(each.name)
+      }
+    }
+
     if visitor.is_listening { @outboxes.tell(edit tx, visitor.name, message) }
   }
 }
