@@ -1,56 +1,236 @@
 import ./pitch
-import ./score { Note, Section }
+import ./score { Chord, Note, Section }
 
 type Person = ann | bo | cy
-type Beat = Int where 0 <= it < 6
+
+// Verses are kept short, so that edits often meet and verses often turn.
+type Beat = Int where 0 <= it < 8
+type Beats = Int where 4 <= it <= 8
+type Stroke = note(pitch.Pitch) | rest | gap
 
 type Event =
-  | ask(Person, Request)
   | sit(Person, Section)
-  | write(Person, Beat, pitch.Pitch)
+  | leave(Person)
+  | write(Person, Beat, Stroke, Stroke?)
+  | clear(Person)
+  | resize(Person, Beats)
+  | save(Person, verses_ago: Beat)
+  | call(Person)
+  | ask(Person, Request)
   | come_back(Person)
   | sing(Beat)
+  | finish_verse
 
-// This keeps its own record of what people wrote, from the requests that weren't refused.
-test "whatever people do, each verse has all that they wrote before it began" (events: [Event]) {
-  var room = Room { song: Song() }, tx = Tx.for_test()
-  var written = Map<(Text, Int), pitch.Pitch>()
-  for person in Person.all { room.arrive(edit tx, person.name) }
-  room.song.resize(6)
+// A plain record of what the room should hold. It's written from NOTES.md, and has no stand-ins.
+type Model {
+  seats: Map<Person, Section> = Map(),
+  line: List<Person> = [],
+  verses_led: Int = 0,
+  beats: Int = 16,                             // in the next verse
+  written: Map<(Section, Int), Note> = Map(),  // people's notes and rests
+  fixed: Map<(Section, Int), Note> = Map(),    // stand-ins' notes that haven't been written over
+  is_called: Bool = false,
+  sung: List<Verse> = [],
+  page: Page? = none,
+}
 
-  for event in events + List.filled(4, Event.sing(5)) {
-    verse = room.song.verse
-    match event {
-      :ask(_, :write(_, _) | :clear | :resize(_)) => {}  // The record doesn't follow these.
-      :ask(person, request) => room.answer(edit tx, person.name, request) catch _ {}
-      :sit(person, section) => room.answer(edit tx, person.name, :join(section))
-      :write(person, beat, sung) => {
-        room.answer(edit tx, person.name, :write(beat, [:exact(sung)])) catch :not_seated {
-          continue
-        }
+fn Model.leads(self, person: Person) -> Bool { @line.first() == person }
 
-        written[(room.company.seat_of(person.name).name, beat)] = sung
-      }
-      :come_back(person) => {
-        room.depart(edit tx, person.name)
-        room.arrive(edit tx, person.name)
-      }
-      :sing(beats) => for _ in 0..beats { room.sing_beat(edit tx) }
-    }
+fn Model.unseat(edit self, person: Person) {
+  if @leads(person) { @verses_led = 0 }
+  @seats.swap_remove(person)
+  @line.retain(other => other != person)
+}
 
-    if room.song.verse.number == verse.number {
-      expect room.song.verse == verse
-    } else {
-      for (name, beat), sung in written {
-        section = Section.from_name(name) else panic("not a section")
-        expect room.song.verse.chords[beat].at(section) == Note.written(sung)
-      }
-    }
-
-    // The line of leaders is exactly those who are seated.
-    seated = Section.all.flat_map(section => room.company.names_in(section))
-    expect room.rota.line.sorted() == seated.sorted()
+fn Model.put(edit self, section: Section, beat: Int, note: Note?) {
+  @written.swap_remove((section, beat))
+  @fixed.swap_remove((section, beat))
+  match note {
+    some(:supplied(sung)) => @fixed[(section, beat)] = :supplied(sung)
+    some(own) => @written[(section, beat)] = own
+    none => {}
   }
+}
+
+fn Model.put_chords(edit self, chords: [Chord]) {
+  for beat, chord in chords {
+    for section in Section.all { @put(section, beat, chord.at(section)) }
+  }
+}
+
+// Checks a verse that has just begun, and records it.
+fn Model.begin(edit self, verse: Verse) {
+  expect verse.number == @sung.size + 1 and verse.chords.size == @beats
+  for section in Section.all {
+    is_held = @is_called or @seats.values().has(section)
+    for beat, chord in verse.chords {
+      note = chord.at(section)
+      if @written.get((section, beat)) is some(own) {
+        expect note == own
+      } else if is_held and @fixed.get((section, beat)) is some(kept) {
+        expect note == kept
+      } else {
+        expect note is :supplied(sung) and section.lowest <= sung <= section.highest
+      }
+    }
+  }
+
+  @put_chords(verse.chords)
+  @sung.push(verse)
+  @is_called = false
+  if @line.is_empty() { return }
+  @verses_led += 1
+  if @verses_led > 3 {
+    @line = @line[1..] + @line[..1]
+    @verses_led = 1
+  }
+}
+
+fn Stroke.mark(self) -> Mark {
+  match self {
+    :note(sung) => :exact(sung)
+    :rest => :rest
+    :gap => :gap
+  }
+}
+
+fn Stroke.meaning(self) -> Note? {
+  match self {
+    :note(sung) => Note.written(sung)
+    :rest => Note.rest
+    :gap => none
+  }
+}
+
+fn Room.accepts(edit self, person: Person, request: Request) -> Bool {
+  var tx = Tx.for_test()
+  @answer(edit tx, person.name, request) catch _ { return false }
+  true
+}
+
+fn sing(edit room: Room, edit model: Model, beats: Int) {
+  var tx = Tx.for_test()
+  for _ in 0..beats {
+    was_last = room.song.beat + 1 == room.song.verse.chords.size
+    room.sing_beat(edit tx)
+    if was_last { model.begin(room.song.verse) }
+  }
+}
+
+// Has the event happen in both, and checks that the room accepts just what the model allows.
+fn act(edit room: Room, edit model: Model, event: Event) {
+  var tx = Tx.for_test()
+  match event {
+    :sit(person, section) => {
+      expect room.accepts(person, :join(section))
+      model.seats[person] = section
+      model.line.push_unique(person)
+    }
+    :leave(person) => {
+      expect room.accepts(person, :leave) == model.seats.has(person)
+      model.unseat(person)
+    }
+    :write(person, first, stroke, more) => {
+      strokes: List<Stroke> = if more is some(second) { [stroke, second] } else { [stroke] }
+      is_allowed = model.seats.has(person) and first + strokes.size <= model.beats
+      expect room.accepts(person, :write(first, strokes.map(each => each.mark()))) == is_allowed
+      if not is_allowed { return }
+      for offset, each in strokes {
+        model.put(model.seats[person], first + offset, each.meaning())
+      }
+    }
+    :clear(person) => {
+      expect room.accepts(person, :clear) == model.seats.has(person)
+      section = model.seats.get(person) else return
+      for beat in 0..model.beats { model.put(section, beat, none) }
+    }
+    :resize(person, beats) => {
+      expect room.accepts(person, :resize(beats)) == model.leads(person)
+      if model.leads(person) { model.beats = beats }
+    }
+    :save(person, verses_ago) => {
+      number = model.sung.size - verses_ago
+      page = room.page_to_save(person.name, number, "Hope") catch _ {
+        expect not model.leads(person) or number < 1
+        return
+      }
+
+      expect model.leads(person) and page.chords == model.sung[number - 1].chords
+      model.page = page
+    }
+    :call(person) => {
+      page = model.page else return
+      room.call_page(edit tx, person.name, 1, page) catch _ {
+        expect not model.leads(person)
+        return
+      }
+
+      expect model.leads(person)
+      model = Model {
+        ..model,
+        beats: page.chords.size,
+        written: Map(),
+        fixed: Map(),
+        is_called: true,
+      }
+
+      model.put_chords(page.chords)
+    }
+    :ask(_, :join(_) | :leave | :write(_, _) | :clear | :resize(_)) => {}  // These have their own.
+    :ask(person, request) => _ = room.accepts(person, request)
+    :come_back(person) => {
+      room.depart(edit tx, person.name)
+      room.arrive(edit tx, person.name)
+      model.unseat(person)
+    }
+    :sing(beats) => sing(edit room, edit model, beats)
+    :finish_verse => sing(edit room, edit model, room.song.verse.chords.size - room.song.beat)
+  }
+}
+
+// Two are seated and there's a page to call, so that few events are refused.
+const opening: List<Event> = [
+  :sit(:ann, :alto),
+  :sit(:bo, :tenor),
+  :resize(:ann, 6),
+  :finish_verse,
+  :save(:ann, 0),
+]
+
+fn check_against_model(events: [Event]) {
+  var room = Room { song: Song() }, tx = Tx.for_test()
+  var model = Model { sung: [room.song.verse] }
+  model.put_chords(room.song.verse.chords)
+  for person in Person.all { room.arrive(edit tx, person.name) }
+
+  for event in opening + events + [Event.finish_verse] {
+    act(edit room, edit model, event)
+    expect room.song.verse == model.sung.last()
+    expect room.rota.line == model.line.map(person => "{person.name}")
+    for section in Section.all {
+      seated = model.line.filter(person => model.seats[person] == section)
+      expect room.company.names_in(section).sorted()
+        == seated.map(person => "{person.name}").sorted()
+    }
+  }
+
+  // A longer verse brings back whatever was cut off.
+  act(edit room, edit model, :sit(:ann, :alto))
+  act(edit room, edit model, :resize(model.line[0], 8))
+  act(edit room, edit model, :finish_verse)
+}
+
+test "whatever people do, each verse has all that they wrote before it began" (events: [Event]) {
+  check_against_model(events)
+}
+
+test "a rest is still a rest after its writer has gone" {
+  check_against_model([:write(:bo, 1, :rest, none), each(Event.leave(:bo), Event.come_back(:bo))])
+}
+
+test "a page that's called, and then edited or resized, keeps the rest of its notes" {
+  change = each(Event.write(:bo, 0, :gap, Stroke.rest), Event.clear(:bo), Event.resize(:ann, 4))
+  check_against_model([:finish_verse, :call(:ann), change])
 }
 
 type Verb = write | save | show | book | page | call | beats | prefer | join
