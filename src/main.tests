@@ -118,6 +118,13 @@ test "a visitor may listen in silence, and doesn't hold up a shutdown" {
   })
 }
 
+// ## Floods
+
+// All of a scene's clients have one address, so test/flood.py does the flood from many.
+
+// No line makes a longer announcement than this one, which needs a verse of 64 beats.
+fn longest_writes(count: Size) -> Text { "write 1{" G4".repeat(64)}\n".repeat(count) }
+
 test "a flood is slowed down, and none of it is lost" {
   with_server(() => {
     enter("ann")
@@ -127,6 +134,63 @@ test "a flood is slowed down, and none of it is lost" {
     heard = hear_until("bo", "prefers steps 1")
     expect heard.count(line => line.starts_with("* ann prefers")) == 240
     expect checkpoint().at - since.at >= 5000
+  })
+}
+
+test "visitors who are waiting to be heard still hear everything, in the same order" {
+  with_server(() => {
+    names = List.filled_by(30, index => "v{index}")
+    for name in names { sit(name, "alto") }
+    _ = say("v0", "beats 64")
+    _ = tasks.map(names, name => hear_until(name, "2.01 "))
+
+    heard = tasks.map(names, name => {
+      write_bytes_until(
+        name,
+        longest_writes(10),
+        1m,
+        reply => reply.bytes().last_items(200).contains("2.03 "),
+      )
+    })
+
+    lines = lines_of(heard[0])
+    expect heard.all(reply => reply.bytes() == heard[0].bytes())
+    expect lines.filter(is_beat).map(line => "{line[..4]}") == ["2.02", "2.03"]
+    for name in names {
+      expect lines.count(line => line.starts_with("* {name} writes")) == 10
+    }
+  })
+}
+
+test "a visitor who stops reading is cut off with no gap before it, and delays nobody" {
+  with_server(() => {
+    sit("ann", "tenor")
+    _ = say("ann", "beats 64")
+    enter("bo")
+    _ = tasks.map(["ann", "bo"], name => hear_until(name, "1.02 "))
+
+    reply =
+      write_bytes_until("ann", longest_writes(240), 1m, heard => heard.bytes().contains("1.04 "))
+    everything = lines_of(reply)
+    expect everything.count(line => line.starts_with("* ann writes")) == 240
+
+    late = write_bytes_until("bo", "", 1m, _ => false)
+    lines = lines_of(late)
+    expect late.is_closed() and lines.last() == "You fell too far behind. Come again!"
+    expect lines.size > 80 and everything.starts_with(lines[..lines.size - 1])
+    expect receive("ann") == ["* bo goes home."]
+  })
+}
+
+test "a flood doesn't hold up a shutdown" {
+  with_server(() => {
+    enter("ann")
+    _ = exchange("ann", "prefer open 1\n".repeat(1000))
+    since = checkpoint()
+    send_sigterm()
+    expect since.exit_codes() == [0]
+    expect checkpoint().at - since.at < 1000
+    expect receive("ann").last() == "The singing is over for now."
   })
 }
 
@@ -303,6 +367,25 @@ test "the stand-ins follow the room's preference from the next verse" {
   })
 }
 
+// Counts the treble's, alto's and bass's moves that are larger than a step.
+fn count_leaps(beats: [Text]) -> Int {
+  sections: List<score.Section> = [:treble, :alto, :bass]
+  sections.sum(section => {
+    line = sung_by(section, beats).filter_map(note => pitch.from_name(note.last_bytes(2)))
+    List.filled_by(line.size - 1, at => (line[at + 1] - line[at]).abs()).count(move => move > 1)
+  })
+}
+
+test "the stand-ins leap less once the room prefers steps" {
+  with_server(() => {
+    enter("ann")
+    _ = say("ann", "prefer steps 0")
+    bold = [2, 3, 4].sum(number => count_leaps(hear_verse("ann", number)))
+    _ = say("ann", "prefer steps 10")
+    expect 2 * [5, 6, 7].sum(number => count_leaps(hear_verse("ann", number))) < bold
+  })
+}
+
 // ## Leading
 
 test "the lead goes round the seated singers, and passes at once when the leader goes" {
@@ -394,6 +477,25 @@ test "a page that's called is sung once as it was saved, and then the stand-ins 
     expect say("ann", "show")[1..] == saved[1..]
     _ = hear_until("ann", "4.01 ")
     expect say("ann", "show")[1..] != saved[1..]
+  })
+}
+
+test "each page is read, listed and called by its own number" {
+  with_server(() => {
+    sit("ann", "tenor")
+    first = say("ann", "show")
+    for line in ["beats 4", "write 1 - G3"] { _ = say("ann", line) }
+    _ = hear_until("ann", "2.01 ")
+    second = say("ann", "show")
+    for line in ["save 1 Long", "save 2 Short", "clear", "beats 8"] { _ = say("ann", line) }
+
+    heading = "Page 2: \"Short\", 4 beats, saved by ann"
+    expect say("ann", "page 1")[1..] == first[1..]
+    expect say("ann", "page 2") == [heading] + second[1..]
+    expect say("ann", "book 2") == ["The songbook has 2 pages.", heading]
+    _ = say("ann", "call 2")
+    _ = hear_until("ann", "3.01 ")
+    expect say("ann", "show")[1..] == second[1..]
   })
 }
 

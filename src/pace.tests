@@ -31,7 +31,7 @@ test "a singer is still heard while a hundred addresses flood the room" {
   start = Clock.monotonic()
   tasks.cancel_when(
     () => for _ in 0..5 {
-      _ = tasks.sleep(1s)
+      _ = tasks.sleep(1001ms)  // With a fixed delay, this would always be just behind the others.
       wait_for_turn(1000)
     },
     () => tasks.each_index(
