@@ -65,6 +65,12 @@ pub fn new() -> SharedState<Room> { shared_state.new(Room { song: Song() }, Room
 // ## Coming and going
 
 pub fn Room.arrive(edit self, edit tx: Tx, name: Name) {
+  // Anyone whose name is free comes in, and starts out listening.
+  claim succeeds == every visitor in old @company.visitors { visitor.name != name }
+  claim if succeeds {
+    @company.visitors.last() is some(visitor) and visitor.name == name and visitor.is_listening
+  }
+
   claim @company.has_moved_only(old @company, name)
 
   @company.arrive(name)

@@ -24,3 +24,20 @@ test "a full book takes no more, and is listed twenty pages at a time" {
   expect earlier.lines().size == 21 and earlier.lines()[1].starts_with("Page 5: \"Tune 5\"")
   expect book.listing(max_pages + 1).lines().size == 1
 }
+
+// Returns whether the songbook's rule allows this edit to a book of one page.
+fn is_allowed(make_edit: fn(edit Songbook)) -> Bool {
+  var before = Songbook {}
+  before.pages.insert(1, page_called("Idumea"))
+  var after = copy before, tx = saved_state.fake_tx("", Moment.epoch())
+  make_edit(edit after)
+  saved_state.run_rules(before, after, edit tx)
+  tx.broken_rule is none
+}
+
+// No command breaks the rule, so nothing else would notice if it were weakened.
+test "a page can be added, but not changed or removed" {
+  expect is_allowed(book => book.pages.insert(2, page_called("Nehemiah")))
+  expect not is_allowed(book => book.pages.put(1, page_called("Nehemiah")))
+  expect not is_allowed(book => book.pages.remove(1))
+}
