@@ -12,7 +12,7 @@ The brief leaves these open. Each has the answer that the program gives today.
 2. A stand-in never sings outside its section's range.
 3. A stand-in never changes a note that a person wrote.
 4. The verse that we're singing never changes under us. All our edits arrive together when the next one begins.
-5. Everyone who is listening hears the same beats, in the same order.
+5. Everyone who is listening hears the same beats, in the same order, however much the others type.
 6. Only the leader saves a verse, and everyone who stays seated gets a turn to lead.
 7. Once I'm told that a verse is in the songbook, it stays there as it was sung.
 
@@ -25,7 +25,7 @@ The brief leaves these open. Each has the answer that the program gives today.
 - Stand-ins vary their parts from verse to verse, and prefer to begin and end on a chord of C.
 - The room's preference is the rounded average of those present who have stated one, seated or not. It's 7 if nobody has.
 - A new singer joins the back of the line to lead, and keeps their place if they change section. If the leader stands aside or goes, the next in line leads at once, for the rest of that verse and three more.
-- Beats that `beats` cuts off come back if the verse is lengthened again. Stand-ins fill any that are new.
+- Beats that `beats` cuts off come back if the verse is lengthened again, even after a `clear`, but not after a `call`. Stand-ins fill any that are new.
 - `call` replaces the whole draft, including what people had written in it. The page is sung once as it was saved, apart from edits made after the call.
 - The current verse and the 50 before it can be shown or saved.
 - A title is 1 to 60 characters, and can be used only once, ignoring the case of a to z. Pages are never removed.

@@ -50,22 +50,37 @@ Seated singers take turns to lead, for three verses each. The leader can also ty
 Lines from the server begin with `~` for a new verse, `*` for something that a person did, and `!` for a refusal.
 
 ## What's proved
+The proofs start at a command that has already been read, and stop at the visitors' outboxes and the songbook's store.
+
+**The song**
 - All four parts have the same number of beats. The types ensure it, since a verse is a list of beats that each have four notes.
 - In every verse, each stand-in's note is within its section's range.
-- Each new verse has every note and rest that people have in the draft, on the same beat and in the same section, and they stay in the draft afterward. Changing the number of beats loses none of them.
-- A write puts its notes where they were aimed and changes no others. One that runs past the end changes nothing.
-- A verse doesn't change until its last beat has been sung.
-- Nobody jumps the line to lead, and each verse brings every waiting singer's turn closer.
-- A page is added to the songbook only after a check that the singer who signs it was the leader. This assumes that the store's library works as its authors say.
+- Each new verse has every note and rest that people have in the draft, on the same beat and in the same section.
+- Only `write`, `clear` and `call` change what people wrote. Coming, going, singing and changing the number of beats lose none of it, even on beats that are cut off.
+- A `write` or a `clear` changes only the beats that it's aimed at, in the singer's own section. Each gets the pitch, syllable, rest or gap that was asked for. One that's refused changes nothing.
+- A seated singer can always `clear`, or write pitches, rests and gaps that fit in the verse.
+- `call` makes the draft exactly the page, and leaves nothing of the tune before it.
+- In an occupied section, or in the first verse after a `call`, stand-ins only fill gaps. They would also replace a stand-in's note that's out of range, which only a page saved under other ranges could have.
+- No command changes the verse that's being sung. It moves on one beat at a time, and is replaced only after its last.
+- Each beat goes to the end of every listener's outbox, as the same line, unless they've been cut off for falling behind.
 
-## What's checked at run time
-A change to the songbook that would alter or remove a page is refused.
+**Leading**
+- The line to lead holds exactly those who are seated, and nobody can unseat someone else.
+- Nothing puts off a waiting singer's turn, and each new verse brings it closer.
+- The leader can always `call` a page of the songbook or change the number of beats, and nobody else can.
+
+**The songbook.** These assume that the store's library works as its authors say.
+- A page is added only after a check that the singer who signs it was the leader. It has their title, and the verse that they asked for as it was sung.
+- A save is announced only after the store has accepted it.
+- No page is ever changed or removed. This is checked at run time too.
 
 ## What's only tested
-- Reading commands and syllables, passing them to the proved code, and writing out the beats.
-- That everyone hears the same beats in the same order, including in a full room of 256.
-- That the line to lead holds exactly those who are seated, and is told of each new verse.
-- That stand-ins follow the room's preferences, leave an occupied section alone, and don't clash with a lone tune.
-- That a saved page is the verse as it was sung, and survives a crash or a power failure once it's announced.
+- Reading commands, and passing the right one, with the right visitor and page, to the proved code.
+- Which octave a syllable lands in, how beats and scores are written out, and the tempo.
+- That announcements reach everyone, and that outboxes are sent whole and in order. The tests include a full room of 256, a visitor who stops reading, and a flood from 200 addresses.
+- That a flood is slowed to the limits in NOTES.md, and that others are still heard during it.
+- That a turn to lead lasts three verses, and that the 50 verses before this one are remembered.
+- That stand-ins follow the room's preferences, and don't clash with a lone tune.
+- That a save with a free title is accepted, and survives a crash or a power failure once it's announced.
 
 NOTES.md has the choices that were made where the brief is silent.
