@@ -57,7 +57,7 @@ The proofs start at a command that has already been read, and stop at the visito
 - In every verse, each stand-in's note is within its section's range.
 - Each new verse has every note and rest that people have in the draft, on the same beat and in the same section.
 - Only `write`, `clear` and `call` change what people wrote. Coming, going, singing and changing the number of beats lose none of it, even on beats that are cut off.
-- A `write` or a `clear` changes only the beats that it's aimed at, in the singer's own section. Each gets the pitch, syllable, rest or gap that was asked for. One that's refused changes nothing.
+- A `write` or a `clear` changes only the beats that it's aimed at, in the singer's own section. Each gets the pitch, syllable, rest or gap that was asked for. One that's refused leaves the song as it was.
 - A seated singer can always `clear`, or write pitches, rests and gaps that fit in the verse.
 - `call` makes the draft exactly the page, and leaves nothing of the tune before it.
 - In an occupied section, or in the first verse after a `call`, stand-ins only fill gaps. They would also replace a stand-in's note that's out of range, which only a page saved under other ranges could have.

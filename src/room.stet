@@ -27,6 +27,9 @@ pub type Room {
   // The line to lead holds exactly those who are seated.
   claim every name: Name { @rota.line.has(name) == @company.is_seated(name) }
 
+  // Seats change only in these, whose own claims say that nobody moves anyone else.
+  claim every method except [arrive, depart, answer] { @company == old @company }
+
   // Nothing that anyone else does puts off a seated singer's turn to lead.
   claim every method { @rota.is_closer_by(old @rota, 0) }
 
@@ -115,7 +118,6 @@ pub fn Room.sing_beat(edit self, edit tx: Tx) {
   }
 
   // Each new verse brings every waiting singer's turn a verse closer.
-  claim @company == old @company
   claim if old @song.is_on_last_beat() {
     @rota.is_closer_by(old @rota, 1)
   } else {
