@@ -278,6 +278,14 @@ test "a newcomer takes over a part as it stands, and what they write outlasts th
   })
 }
 
+test "the first syllable is placed by the note that it replaces, even after a rest or a gap" {
+  with_server(() => {
+    sit("ann", "tenor")
+    _ = say("ann", "write 4 C2 C6")
+    expect say("ann", "write 4 {each("-", "?")} sol")[0].ends_with("●SOL D6")
+  })
+}
+
 test "clearing the tune has the stand-in make up another" {
   with_server(() => {
     sit("ann", "tenor")
