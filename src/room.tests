@@ -1,4 +1,5 @@
-import ./pitch
+import ./notation { Direction }
+import ./pitch { Pitch, Syllable }
 import ./score { Chord, Note, Section }
 
 type Person = ann | bo | cy
@@ -6,12 +7,12 @@ type Person = ann | bo | cy
 // Verses are kept short, so that edits often meet and verses often turn.
 type Beat = Int where 0 <= it < 8
 type Beats = Int where 4 <= it <= 8
-type Stroke = note(pitch.Pitch) | rest | gap
+type Phrase = List<Mark> where 1 <= it.size <= 4
 
 type Event =
   | sit(Person, Section)
   | leave(Person)
-  | write(Person, Beat, Stroke, Stroke?)
+  | write(Person, Beat, Phrase)
   | clear(Person)
   | resize(Person, Beats)
   | save(Person, verses_ago: Beat)
@@ -86,20 +87,32 @@ fn Model.begin(edit self, verse: Verse) {
   }
 }
 
-fn Stroke.mark(self) -> Mark {
-  match self {
-    :note(sung) => :exact(sung)
-    :rest => :rest
-    :gap => :gap
+fn nearest(syllable: Syllable, direction: Direction, guide: Pitch) -> Pitch? {
+  places = List.filled_by(pitch.highest + 1, at => at).filter(at => pitch.syllable(at) == syllable)
+  match direction {
+    :nearest => places.min_by(at => ((at - guide).abs(), at))
+    :above => places.filter(at => at > guide).min()
+    :below => places.filter(at => at < guide).max()
   }
 }
 
-fn Stroke.meaning(self) -> Note? {
-  match self {
-    :note(sung) => Note.written(sung)
-    :rest => Note.rest
-    :gap => none
+// Returns the notes that a write asks for, or none if one would be off the scale.
+fn Model.meaning(self, section: Section, first: Int, marks: [Mark]) -> List<Note?>? {
+  var notes = List<Note?>()
+  for offset, mark in marks {
+    spot = (section, first + offset)
+    replaced = @written.get(spot) else @fixed.get(spot) else Note.rest
+    note_before = notes.filter_map(note => (try note).pitch()).last()
+    guide = note_before else replaced.pitch() else section.middle()
+    notes.push(match mark {
+      :sung(syllable, direction) => Note.written(try nearest(syllable, direction, guide))
+      :exact(sung) => Note.written(sung)
+      :rest => Note.rest
+      :gap => none
+    })
   }
+
+  notes
 }
 
 fn Room.accepts(edit self, person: Person, request: Request) -> Bool {
@@ -130,14 +143,11 @@ fn act(edit room: Room, edit model: Model, event: Event) {
       expect room.accepts(person, :leave) == model.seats.has(person)
       model.unseat(person)
     }
-    :write(person, first, stroke, more) => {
-      strokes: List<Stroke> = if more is some(second) { [stroke, second] } else { [stroke] }
-      is_allowed = model.seats.has(person) and first + strokes.size <= model.beats
-      expect room.accepts(person, :write(first, strokes.map(each => each.mark()))) == is_allowed
-      if not is_allowed { return }
-      for offset, each in strokes {
-        model.put(model.seats[person], first + offset, each.meaning())
-      }
+    :write(person, first, marks) => {
+      fits = model.seats.has(person) and first + marks.size <= model.beats
+      notes = if fits { model.meaning(model.seats[person], first, marks) } else { none }
+      expect room.accepts(person, :write(first, marks)) == (notes is not none)
+      for offset, note in notes else [] { model.put(model.seats[person], first + offset, note) }
     }
     :clear(person) => {
       expect room.accepts(person, :clear) == model.seats.has(person)
@@ -224,12 +234,20 @@ test "whatever people do, each verse has all that they wrote before it began" (e
   check_against_model(events)
 }
 
+// Few of the events above are writes that fit, so this tries more of those.
+test "a phrase lands where it's meant to, whatever it's written over" (
+  earlier: Phrase,
+  later: Phrase,
+) {
+  check_against_model([:write(:ann, 0, earlier), :write(:ann, 0, later), :write(:bo, 2, later)])
+}
+
 test "a rest is still a rest after its writer has gone" {
-  check_against_model([:write(:bo, 1, :rest, none), each(Event.leave(:bo), Event.come_back(:bo))])
+  check_against_model([:write(:bo, 1, [:rest]), each(Event.leave(:bo), Event.come_back(:bo))])
 }
 
 test "a page that's called, and then edited or resized, keeps the rest of its notes" {
-  change = each(Event.write(:bo, 0, :gap, Stroke.rest), Event.clear(:bo), Event.resize(:ann, 4))
+  change = each(Event.write(:bo, 0, [:gap, :rest]), Event.clear(:bo), Event.resize(:ann, 4))
   check_against_model([:finish_verse, :call(:ann), change])
 }
 
