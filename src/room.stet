@@ -371,7 +371,8 @@ fn Room.write(edit self, edit tx: Tx, name: Name, first: Size, marks: [Mark]) {
   section = @company.seat_of(name)
 
   // The first syllable is placed by the note that it replaces, if there is one.
-  notes = notation.resolve(marks, @song.drafted_pitch(section, first) else section.middle())
+  syllable_at = first + (marks.find_where(mark => mark is :sung(_, _)) else 0)
+  notes = notation.resolve(marks, @song.drafted_pitch(section, syllable_at) else section.middle())
   @song.write(section, first, notes)
   place = "the next verse's {section.name}, from beat {first + 1}"
   @outboxes.tell_everyone(edit tx, "* {name} writes {place}: {display.notes_text(notes)}")

@@ -75,7 +75,7 @@ pub fn Song.is_on_last_beat(self) -> Bool {
   @beat == @verse.chords.size - 1
 }
 
-pub fn Song.drafted_pitch(self, section: Section, beat: Size) -> Pitch? {
+pub fn Song.drafted_pitch(self, section: Section, beat: Int) -> Pitch? {
   (try (try @draft.get(beat)).at(section)).pitch()
 }
 
