@@ -19,7 +19,7 @@ The brief leaves these open. Each has the answer that the program gives today.
 ## Other rules
 - A name is 1 to 16 letters (a to z) or digits, in lower case, and is held only while its visitor is connected. A first line that isn't a name closes the connection.
 - A section can have many singers. Of two writes to one beat, the later wins.
-- The first syllable of a `write` is placed by the note that it replaces, or by the middle of the section's range if there's none. Of two that are equally near, the lower is taken.
+- A syllable that has no earlier note in its `write`, and replaces none, is placed by the middle of the section's range. Of two that are equally near, the lower is taken.
 - People can write from C0 to B8. The stand-ins' ranges are treble D4-G5, alto G3-C5, tenor D3-G4 and bass G2-C4.
 - The opening tune counts as written by a person.
 - Stand-ins vary their parts from verse to verse, and prefer to begin and end on a chord of C.

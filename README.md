@@ -30,7 +30,7 @@ Everything that changes the music takes effect together, when the next verse beg
 | Type | To |
 |-|-|
 | `join alto`, `leave` | take over treble, alto, tenor or bass, or stand aside |
-| `write 5 fa sol+ G4 - ?` | rewrite your part from beat 5. `fa` is the nearest fa to the note before, `sol+` is the next sol above it (`sol-` is below), `G4` is an exact pitch, `-` is a rest, and `?` leaves the beat to the stand-in |
+| `write 5 fa sol+ G4 - ?` | rewrite your part from beat 5. `fa` is the nearest fa to the note before, `sol+` is the next sol above it (`sol-` is below), `G4` is an exact pitch, `-` is a rest, and `?` leaves the beat to the stand-in. If your first note is a syllable, it's placed by the note that it replaces |
 | `clear` | ask the stand-in for a whole new part |
 | `prefer open 9` | ask for full chords (0), or bare fifths and octaves (10) |
 | `prefer steps 2` | ask for bold leaps (0), or singable steps (10) |

@@ -38,6 +38,7 @@ pub const help = """
                          fa+ fa-        the next one above it, or below
                          G4             an exact pitch (C4 is middle C)
                          -  ?           a rest, or a gap for the stand-in to fill
+                       your first note is placed by the one that it replaces
   clear                ask the stand-in for a whole new part
   prefer open N        from 0 for full chords to 10 for bare fifths and octaves
   prefer steps N       from 0 for bold leaps to 10 for singable steps
