@@ -137,6 +137,16 @@ test "a flood is slowed down, and none of it is lost" {
   })
 }
 
+test "a flood of blank lines is slowed down too" {
+  with_server(() => {
+    enter("ann")
+    since = checkpoint()
+    expect exchange("ann", each("\n", " \t\r\n").repeat(239) + "prefer steps 1\n") == []
+    _ = hear_until("ann", "prefers steps 1")
+    expect checkpoint().at - since.at >= 5000
+  })
+}
+
 test "visitors who are waiting to be heard still hear everything, in the same order" {
   with_server(() => {
     names = List.filled_by(30, index => "v{index}")
