@@ -147,6 +147,31 @@ test "a flood of blank lines is slowed down too" {
   })
 }
 
+type ShortLine = List<u8> where it.size <= 40
+
+test "no line, whatever it holds, is taken faster than 40 a second" (line: ShortLine) {
+  if line.lower_ascii().contains("quit") { return }  // That can be said only once.
+  with_server(() => {
+    enter("ann")
+    since = checkpoint()
+    var flood = List<u8>()
+    for _ in 0..80 { flood += concat([line, "\n"]) }
+    flood.extend("prefer steps 1\n")
+    reply = write_bytes_until("ann", flood, 1m, heard => heard.bytes().contains("prefers steps 1"))
+    expect reply.bytes().contains("prefers steps 1") and checkpoint().at - since.at >= 1000
+  })
+}
+
+test "asking for a name over and over is slowed down too" {
+  with_server(() => {
+    enter("ann")
+    since = checkpoint()
+    _ = exchange("second", "ann\n".repeat(239) + "bo\n")
+    _ = hear_until("ann", "* bo comes in.")
+    expect checkpoint().at - since.at >= 5000
+  })
+}
+
 test "visitors who are waiting to be heard still hear everything, in the same order" {
   with_server(() => {
     names = List.filled_by(30, index => "v{index}")
