@@ -52,12 +52,11 @@ pub fn handle_connection(edit connection: listener.Connection) {
       outboxes.signal_for(name),
       () => shared_state.read(Shared, room => room.outboxes.has_output(name)),
     ) else continue
-    if line.trim().is_empty() { continue }
-
     while must_wait(edit connection) {
       if not deliver(edit connection, name) { return }
     }
 
+    if line.trim().is_empty() { continue }
     next = carry_out(name, connection.source(), line) catch reason {
       reply(name, "! {reason.explanation()}")
       continue
