@@ -553,6 +553,24 @@ test "the singing goes on when the disk is full, and the leader is told" {
   })
 }
 
+test "a leader whose save waits for the disk isn't cut off by a flood" {
+  with_server(() => {
+    sit("ann", "tenor")
+    sit("bo", "alto")
+    _ = say("ann", "beats 64")
+    _ = tasks.map(["ann", "bo"], name => hear_until(name, "1.02 "))
+    set_disk_fault(:slow(3s))
+
+    typed: List<(Text, Text)> = [("ann", "save 1 Hope\n"), ("bo", longest_writes(240))]
+    heard = tasks.map(typed, ((name, text)) => {
+      lines_of(write_bytes_until(name, text, 1m, reply => reply.bytes().contains("1.04 ")))
+    })
+
+    expect heard[0].last() == heard[1].last()
+    expect heard[0] == heard[1] and heard[0].any(line => line.starts_with("* ann saves"))
+  })
+}
+
 test "whatever fails, a page is saved whole or not at all, and one that was announced is kept" {
   with_server(() => {
     sit("ann", "tenor")
