@@ -571,6 +571,48 @@ test "a leader whose save waits for the disk isn't cut off by a flood" {
   })
 }
 
+type Seconds = Int where 0 <= it <= 12
+
+table Errand | line: Str {
+  save       | "save 1 Again"
+  save_twice | "save 1 Hope"
+  list       | "book"
+  open       | "page 1"
+  call       | "call 1"
+  write      | "write 1 fa"
+}
+
+test "whatever someone asks, and however slow the disk is, they hear each beat on time" (
+  errands: [Errand; 3],
+  delay: Seconds,
+) {
+  with_server(() => {
+    sit("ann", "tenor")
+    _ = say("ann", "save 1 Hope")
+    _ = hear_until("ann", "1.02 ")
+    since = checkpoint()
+    set_disk_fault(:slow(1s * delay))
+
+    _ = write_bytes("ann", errands.map(errand => "{errand.line}\n").join(""), 200ms)
+    for beats in 1..=3 {
+      _ = hear_until("ann", "1.0{2 + beats} ")
+      expect ((checkpoint().at - since.at) - (beat_length * beats).ms()).abs() < 200
+    }
+  })
+}
+
+test "a page is still announced if its leader's connection breaks while it waits for the disk" {
+  with_server(() => {
+    sit("ann", "tenor")
+    enter("bo")
+    set_disk_fault(:slow(12s))
+    _ = exchange("ann", "save 1 Hope\n")
+    close("ann")
+    expect hear_until("bo", "* ann goes home.").filter(line => not is_beat(line))
+      == ["* ann saves verse 1 as \"Hope\", on page 1 of the songbook.", "* ann goes home."]
+  })
+}
+
 test "whatever fails, a page is saved whole or not at all, and one that was announced is kept" {
   with_server(() => {
     sit("ann", "tenor")
