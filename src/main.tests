@@ -601,6 +601,22 @@ test "whatever someone asks, and however slow the disk is, they hear each beat o
   })
 }
 
+test "a save that waits for the disk keeps its place among the replies, and outlasts a shutdown" {
+  with_server(() => {
+    sit("ann", "tenor")
+    set_disk_fault(:slow(2s))
+    expect say("ann", "book\nsave 1 Hope\nbook 2") == ["The songbook has 0 pages."]
+    since = checkpoint()
+    send_sigterm()
+    expect since.exit_codes() == [0]
+    expect receive("ann") == [
+      "* ann saves verse 1 as \"Hope\", on page 1 of the songbook.",
+      "The songbook has 1 page.",
+      "The singing is over for now.",
+    ]
+  })
+}
+
 test "a page is still announced if its leader's connection breaks while it waits for the disk" {
   with_server(() => {
     sit("ann", "tenor")

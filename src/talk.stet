@@ -2,6 +2,7 @@
 // room.
 import error
 import net
+import queue
 import shared_state
 import tasks
 import server/listener
@@ -47,23 +48,25 @@ pub fn handle_connection(edit connection: listener.Connection) {
   loop {
     if not deliver(edit connection, name) { return }
     connection.mark_idle()
-    line = connection.read_line_or(
-      max_line_size,
-      outboxes.signal_for(name),
-      () => shared_state.read(Shared, room => room.outboxes.has_output(name)),
-    ) else continue
+    line = connection.read_line_or(max_line_size, outboxes.signal_for(name), () => has_output(name))
+      else continue
     while must_wait(edit connection) {
       if not deliver(edit connection, name) { return }
     }
 
     if line.trim().is_empty() { continue }
-    next = carry_out(name, connection.source(), line) catch reason {
+    source = connection.source()
+    next = deliver_during(edit connection, name, () => carry_out(name, source, line) catch reason {
       reply(name, "! {reason.explanation()}")
-      continue
-    }
+      :stay
+    }) else return
 
     if next is :go_home { return connection.send("Go well.\n") }
   }
+}
+
+fn has_output(name: Name) -> Bool {
+  shared_state.read(Shared, room => room.outboxes.has_output(name))
 }
 
 // Sends what's in the visitor's outbox. Returns false if they've fallen too far behind to go on.
@@ -71,6 +74,47 @@ fn deliver(edit connection: listener.Connection, name: Name) -> Bool {
   outbox = shared_state.change(Shared, (room, _) => room.outboxes.collect(name))
   connection.send(outbox.text)
   not outbox.is_last
+}
+
+// A command may wait for the disk, and its visitor goes on hearing the room meanwhile. Returns none
+// if their connection can't go on. The command finishes even so, or a page that was stored might
+// never be announced.
+fn deliver_during(
+  edit connection: listener.Connection,
+  name: Name,
+  command: concurrent fn() -> Next,
+) -> Next? {
+  (can_go_on, next) = queue.Queue<Bool>.new(1).with_handle(
+    finished => tasks.all(
+      () => deliver_until(edit connection, name, finished) catch _ { false },
+      () => {
+        next = command()
+        _ = queue.try_put(finished, true)
+        next
+      },
+    )
+  )
+
+  if can_go_on { next } else { none }
+}
+
+// Delivers until the `finished` queue has an item. Only the waits are raced, so a send is never cut
+// short. Returns false if the visitor has fallen too far behind to go on.
+fn deliver_until(
+  edit connection: listener.Connection,
+  name: Name,
+  finished: concurrent fn(take queue.Request<Bool>) -> queue.Response<Bool>,
+) -> Bool {
+  while queue.try_pop(finished) is not :ok(_) and not tasks.is_canceled() {
+    if not deliver(edit connection, name) { return false }
+    connection.flush()
+    _ = tasks.race(
+      () => queue.wait_for_item(finished),
+      () => outboxes.signal_for(name).wait_until(forever, () => has_output(name)),
+    )
+  }
+
+  true
 }
 
 // Returns false if a line may be acted on now. Otherwise it pauses, and the caller asks again.
