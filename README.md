@@ -63,6 +63,7 @@ The proofs start at a command that has already been read, and stop at the visito
 - In an occupied section, or in the first verse after a `call`, stand-ins only fill gaps. They would also replace a stand-in's note that's out of range, which only a page saved under other ranges could have.
 - No command changes the verse that's being sung. It moves on one beat at a time, and is replaced only after its last.
 - Each beat goes to the end of every listener's outbox, as the same line, unless they've been cut off for falling behind.
+- A visitor is a listener from when they come in, and only their own `hush` or `listen` changes that.
 
 **Leading**
 - The line to lead holds exactly those who are seated, and nobody can unseat someone else.

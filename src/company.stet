@@ -40,6 +40,17 @@ pub spec fn Company.has_moved_only(self, before: Company, name: Name) -> Bool {
   }
 }
 
+pub spec fn Company.has_listener(self, name: Name) -> Bool {
+  any visitor in @visitors { visitor.name == name and visitor.is_listening }
+}
+
+// Everyone but `name` is listening just if they were.
+pub spec fn Company.has_hushed_only(self, before: Company, name: Name) -> Bool {
+  every other: Name {
+    other == name or @has_listener(other) == before.has_listener(other)
+  }
+}
+
 pub fn Company.new() -> Company { Company {} }
 
 pub fn Company.arrive(edit self, name: Name) {

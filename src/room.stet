@@ -27,7 +27,7 @@ pub type Room {
   // The line to lead holds exactly those who are seated.
   claim every name: Name { @rota.line.has(name) == @company.is_seated(name) }
 
-  // Seats change only in these, whose own claims say that nobody moves anyone else.
+  // Visitors change only in these, whose own claims say that nobody moves or hushes anyone else.
   claim every method except [arrive, depart, answer] { @company == old @company }
 
   // Nothing that anyone else does puts off a seated singer's turn to lead.
@@ -75,6 +75,7 @@ pub fn Room.arrive(edit self, edit tx: Tx, name: Name) {
   }
 
   claim @company.has_moved_only(old @company, name)
+  claim @company.has_hushed_only(old @company, name)
 
   @company.arrive(name)
   @outboxes.tell_everyone(edit tx, "* {name} comes in.")
@@ -94,6 +95,7 @@ pub fn Room.arrive(edit self, edit tx: Tx, name: Name) {
 
 pub fn Room.depart(edit self, edit tx: Tx, name: Name) {
   claim @company.has_moved_only(old @company, name)
+  claim @company.has_hushed_only(old @company, name)
   claim not @company.is_seated(name)
 
   @company.depart(name)
@@ -301,6 +303,14 @@ pub fn Room.answer(edit self, edit tx: Tx, name: Name, request: Request) {
     :join(section) => succeeds and @company.has_seated(name, section)
     :leave => not @company.is_seated(name)
     else => @rota == old @rota
+  }
+
+  // Each visitor alone decides whether they hear the beats.
+  claim @company.has_hushed_only(old @company, name)
+  claim @company.has_listener(name) == match request {
+    :hush => false
+    :listen => true
+    else => (old @company).has_listener(name)
   }
 
   // A seated singer can always clear their part, or write pitches, rests and gaps that fit.

@@ -25,6 +25,7 @@ type Event =
 // A plain record of what the room should hold. It's written from NOTES.md, and has no stand-ins.
 type Model {
   seats: Map<Person, Section> = Map(),
+  hushed: Set<Person> = Set(),
   line: List<Person> = [],
   verses_led: Int = 0,
   beats: Int = 16,                             // in the next verse
@@ -127,6 +128,13 @@ fn sing(edit room: Room, edit model: Model, beats: Int) {
     was_last = room.song.beat + 1 == room.song.verse.chords.size
     room.sing_beat(edit tx)
     if was_last { model.begin(room.song.verse) }
+
+    label = "{room.song.verse.number}.{(room.song.beat + 1).zero_pad(2)} "
+    for person in Person.all {
+      heard = room.outboxes.collect(person.name).text
+      expect heard.lines().count(line => line.starts_with(label))
+        == if model.hushed.has(person) { 0 } else { 1 }
+    }
   }
 }
 
@@ -187,11 +195,16 @@ fn act(edit room: Room, edit model: Model, event: Event) {
       model.put_chords(page.chords)
     }
     :ask(_, :join(_) | :leave | :write(_, _) | :clear | :resize(_)) => {}  // These have their own.
-    :ask(person, request) => _ = room.accepts(person, request)
+    :ask(person, request) => {
+      _ = room.accepts(person, request)
+      if request is :hush { model.hushed.add(person) }
+      if request is :listen { model.hushed.swap_remove(person) }
+    }
     :come_back(person) => {
       room.depart(edit tx, person.name)
       room.arrive(edit tx, person.name)
       model.unseat(person)
+      model.hushed.swap_remove(person)
     }
     :sing(beats) => sing(edit room, edit model, beats)
     :finish_verse => sing(edit room, edit model, room.song.verse.chords.size - room.song.beat)
