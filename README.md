@@ -68,6 +68,7 @@ The proofs start at a command that has already been read, and stop at the visito
 **Leading**
 - The line to lead holds exactly those who are seated, and nobody can unseat someone else.
 - Nothing puts off a waiting singer's turn, and each new verse brings it closer.
+- A leader keeps the lead for three whole verses, unless they stand aside or go. Nobody else can cut that short.
 - The leader can always `call` a page of the songbook or change the number of beats, and nobody else can.
 
 **The songbook.** These assume that the store's library works as its authors say.
@@ -80,7 +81,7 @@ The proofs start at a command that has already been read, and stop at the visito
 - Which octave a syllable lands in, how beats and scores are written out, and the tempo.
 - That announcements reach everyone, and that outboxes are sent whole and in order. The tests include a full room of 256, a visitor who stops reading, and a flood from 200 addresses.
 - That a flood is slowed to the limits in NOTES.md, and that others are still heard during it.
-- That a turn to lead lasts three verses, and that the 50 verses before this one are remembered.
+- That the 50 verses before this one are remembered.
 - That stand-ins follow the room's preferences, and don't clash with a lone tune.
 - That a save with a free title is accepted, and survives a crash or a power failure once it's announced.
 

@@ -33,6 +33,14 @@ pub type Room {
   // Nothing that anyone else does puts off a seated singer's turn to lead.
   claim every method { @rota.is_closer_by(old @rota, 0) }
 
+  // The lead moves only in these, whose own claims say that nobody's turn is cut short.
+  claim every method except [depart, answer, sing_beat] { @rota == old @rota }
+
+  // Someone who takes over partway through a verse has a whole turn ahead of them.
+  claim every method except [sing_beat] {
+    @rota.line.is_empty() or @rota.leader() == old @rota.leader() or @rota.verses_led == 0
+  }
+
   // Each verse that's remembered is filed under its own number.
   claim every number: Int {
     if @past_verses.get(number) is some(past) { past.number == number }
@@ -97,6 +105,7 @@ pub fn Room.depart(edit self, edit tx: Tx, name: Name) {
   claim @company.has_moved_only(old @company, name)
   claim @company.has_hushed_only(old @company, name)
   claim not @company.is_seated(name)
+  claim old @rota.leader() == name or @rota.is_same_turn(old @rota)
 
   @company.depart(name)
   @outboxes.close(name)
@@ -124,6 +133,15 @@ pub fn Room.sing_beat(edit self, edit tx: Tx) {
     @rota.is_closer_by(old @rota, 1)
   } else {
     @rota == old @rota
+  }
+
+  // The leader keeps the lead until three verses have begun under them.
+  claim if old @song.is_on_last_beat() and old @rota.leader() is some(leader) {
+    if old @rota.verses_led < 3 {
+      @rota.leader() == leader and @rota.verses_led == old @rota.verses_led + 1
+    } else {
+      @rota.verses_led == 1
+    }
   }
 
   // Every listener is sent this same beat, unless they've fallen too far behind to be sent more.
@@ -304,6 +322,9 @@ pub fn Room.answer(edit self, edit tx: Tx, name: Name, request: Request) {
     :leave => not @company.is_seated(name)
     else => @rota == old @rota
   }
+
+  // Only the leader can end their turn early, by standing aside.
+  claim (request is :leave and old @rota.leader() == name) or @rota.is_same_turn(old @rota)
 
   // Each visitor alone decides whether they hear the beats.
   claim @company.has_hushed_only(old @company, name)

@@ -230,6 +230,7 @@ fn check_against_model(events: [Event]) {
     act(edit room, edit model, event)
     expect room.song.verse == model.sung.last()
     expect room.rota.line == model.line.map(person => "{person.name}")
+    expect model.line.is_empty() or room.rota.verses_led == model.verses_led
     for section in Section.all {
       seated = model.line.filter(person => model.seats[person] == section)
       expect room.company.names_in(section).sorted()

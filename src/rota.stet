@@ -35,11 +35,16 @@ pub spec fn Rota.is_closer_by(self, before: Rota, verses: Int) -> Bool {
   }
 }
 
+// Whoever was leading still is, and has as much of their turn left.
+pub spec fn Rota.is_same_turn(self, before: Rota) -> Bool {
+  before.line.is_empty() or (@leader() == before.leader() and @verses_led == before.verses_led)
+}
+
 // Someone who is already in line keeps their place.
 pub fn Rota.enter(edit self, name: Name) {
   // Nobody jumps the line.
   claim @line == if (old @line).has(name) { old @line } else { old @line + [name] }
-  claim (old @line).is_empty() or @verses_led == old @verses_led
+  claim @verses_led == if (old @line).is_empty() { 0 } else { old @verses_led }
 
   if @line.is_empty() { @verses_led = 0 }
   if not @line.has(name) { @line.push(name) }
@@ -47,7 +52,7 @@ pub fn Rota.enter(edit self, name: Name) {
 
 pub fn Rota.withdraw(edit self, name: Name) {
   claim @line == (old @line).filter(other => other != name)
-  claim old @leader() == name or @verses_led == old @verses_led
+  claim @verses_led == if old @leader() == name { 0 } else { old @verses_led }
 
   if @leader() == name { @verses_led = 0 }
   @line.retain(other => other != name)
