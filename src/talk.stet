@@ -30,7 +30,12 @@ pub const options: listener.Options = listener.Options {
   files_per_connection: 0,
   memory_per_connection: 20_480 + 2 * outboxes.max_outbox_size,
   shutdown_timeout: 4s,
-  limits: tasks.Limits { cpu: :per_slice(10s), memory: 32 << 20 },
+  // An announcement copies every outbox, and they may all be full. A connection that ran out of
+  // memory for that couldn't announce its own leaving either, and would stay in the room.
+  limits: tasks.Limits {
+    cpu: :per_slice(10s),
+    memory: 2 * max_visitors * outboxes.max_outbox_size,
+  },
 }
 
 // However the connection ends, even in a panic, this is dropped, and the visitor leaves the room.
