@@ -6,6 +6,10 @@ The brief leaves these open. Each has the answer that the program gives today.
 - **What happens to the beats that a seated singer hasn't written?** They stay as the stand-in last sang them, since stand-ins fill *empty* sections. A stand-in enters an occupied section only for a beat that has no note at all.
 - **Do the ranges bind people too?** No, only stand-ins.
 - **What survives a restart?** Only the songbook. The song starts again from the opening tune.
+- **Should `clear` reach beats that `beats` has cut off?** It doesn't, so after `beats 4`, `clear` and `beats 16`, the old tune is back from beat 5. The alternative erases notes that the singer can't see.
+- **Should a flood be able to slow everyone's commands?** It can, though the beats stay on time. With 250 addresses flooding, a command waits about 2 s, and with 250 connections flooding from the singer's own address, about 7 s. The alternative is to hear quiet visitors first, or to disconnect those who flood.
+- **Who can take a page out of the songbook?** Nobody, so junk stays, and a full book is full for good. One address can fill it in a week, and 170 in about two minutes. The alternative is a way for the owner to remove pages.
+- **Must titles look different, and be visible?** No. "Café" and "CAFÉ" are two titles, and a no-break space alone is another. The alternative is to compare and trim them by Unicode's rules.
 
 ## Rules that must always hold
 1. All four parts always have the same number of beats.
@@ -17,7 +21,7 @@ The brief leaves these open. Each has the answer that the program gives today.
 7. Once I'm told that a verse is in the songbook, it stays there as it was sung.
 
 ## Other rules
-- A name is 1 to 16 letters (a to z) or digits, in lower case, and is held only while its visitor is connected. A first line that isn't a name closes the connection.
+- A name is 1 to 16 letters (a to z) or digits, in lower case, and is held only while its visitor is connected. A first line that isn't a name closes the connection, and so does a minute's silence before it.
 - A section can have many singers. Of two writes to one beat, the later wins.
 - A syllable that has no earlier note in its `write`, and replaces none, is placed by the middle of the section's range. Of two that are equally near, the lower is taken.
 - People can write from C0 to B8. The stand-ins' ranges are treble D4-G5, alto G3-C5, tenor D3-G4 and bass G2-C4.
@@ -25,9 +29,9 @@ The brief leaves these open. Each has the answer that the program gives today.
 - Stand-ins vary their parts from verse to verse, and prefer to begin and end on a chord of C.
 - The room's preference is the rounded average of those present who have stated one, seated or not. It's 7 if nobody has.
 - A new singer joins the back of the line to lead, and keeps their place if they change section. If the leader stands aside or goes, the next in line leads at once, for the rest of that verse and three more.
-- Beats that `beats` cuts off come back if the verse is lengthened again, even after a `clear`, but not after a `call`. Stand-ins fill any that are new.
+- Beats that `beats` cuts off come back if the verse is lengthened again, but not after a `call`. Stand-ins fill any that are new.
 - `call` replaces the whole draft, including what people had written in it. The page is sung once as it was saved, apart from edits made after the call.
 - The current verse and the 50 before it can be shown or saved.
 - A title is 1 to 60 characters, and can be used only once, ignoring the case of a to z. Pages are never removed.
 - A hushed visitor still hears of each new verse and of what people do.
-- The room holds 256 visitors, and the songbook 10,000 pages. An address may try 60 saves an hour, and is slowed to 40 lines a second. The whole room is slowed to 80, and then those who are waiting are heard in a random order. A visitor is disconnected for a line over 512 bytes, or for falling 64 KB behind.
+- The room holds 256 visitors, and the songbook 10,000 pages. Once the room is three quarters full, an address on the Internet may hold only half of it. An address may try 60 saves an hour, and is slowed to 40 lines a second, blank or not. The whole room is slowed to 80, and then those who are waiting are heard in a random order. A visitor is disconnected for a line over 512 bytes, for leaving one unfinished for 10 minutes, or for falling 64 KB behind.
