@@ -228,6 +228,9 @@ fn check_against_model(events: [Event]) {
 
   for event in opening + events + [Event.finish_verse] {
     act(edit room, edit model, event)
+
+    // A connection empties its outbox after each line, and nobody who does so is cut off.
+    for person in Person.all { expect not room.outboxes.collect(person.name).is_last }
     expect room.song.verse == model.sung.last()
     expect room.rota.line == model.line.map(person => "{person.name}")
     expect model.line.is_empty() or room.rota.verses_led == model.verses_led
@@ -254,6 +257,10 @@ test "a phrase lands where it's meant to, whatever it's written over" (
   later: Phrase,
 ) {
   check_against_model([:write(:ann, 0, earlier), :write(:ann, 0, later), :write(:bo, 2, later)])
+}
+
+test "someone who asks for many scores, and reads them, still hears the beats" {
+  check_against_model(List.filled(177, Event.ask(:cy, :show_next)))
 }
 
 test "a rest is still a rest after its writer has gone" {
