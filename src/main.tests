@@ -67,6 +67,13 @@ fn sung_by(section: score.Section, beats: [Text]) -> List<Text> {
   })
 }
 
+// Returns one section's notes in the lines of a score.
+fn scored_for(section: score.Section, lines: [Text]) -> List<Text> {
+  lines.filter(line => line.starts_with(section.name)).flat_map(line => {
+    line.char_list()[8..].chunks(9).map(cell => "{cell.map(char => "{char}").join("").trim()}")
+  })
+}
+
 // ## Coming and going
 
 test "visitors see each other come and go, and a name is free again afterward" {
@@ -327,7 +334,65 @@ test "clearing the tune has the stand-in make up another" {
     expect say("ann", "clear") == ["* ann clears the tenor for the next verse."]
     expect say("ann", "show next")[4] == "tenor    ?" + "        ?".repeat(7)
     tune = sung_by(:tenor, hear_verse("ann", 2))
-    expect tune.all(note => ["fa", "sol", "la", "mi"].any(syllable => note.contains(syllable)))
+    expect tune.all(note => is_stand_ins(note))
+  })
+}
+
+fn gaps(count: Size) -> List<Text> { List.filled_by(count, _ => "?") }
+
+fn is_stand_ins(note: Str) -> Bool {
+  ["fa", "sol", "la", "mi"].any(syllable => note.contains(syllable))
+}
+
+test "clearing a part empties the beats that are cut off too" {
+  with_server(() => {
+    sit("ann", "tenor")
+    before = say("ann", "show next")
+    for line in ["beats 4", "clear", "beats 16"] { _ = say("ann", line) }
+    after = say("ann", "show next")
+    for section in score.Section.all {
+      expect scored_for(section, after)
+        == if section is :tenor { gaps(16) } else { scored_for(section, before) }
+    }
+
+    tune = sung_by(:tenor, hear_verse("ann", 2))
+    expect tune.size == 16 and tune.all(note => is_stand_ins(note))
+    expect tune.all(note => {
+      pitch.from_name(note.last_bytes(2)) is some(sung)
+        and pitch.of(:d, 3) <= sung <= pitch.of(:g, 4)
+    })
+  })
+}
+
+test "cleared beats come back as gaps verses later, and the other parts keep theirs" {
+  with_server(() => {
+    sit("ann", "tenor")
+    sit("bo", "bass")
+    _ = say("bo", "write 9 C3 G2")
+    for line in ["beats 4", "clear", "write 1 E4"] { _ = say("ann", line) }
+    expect say("ann", "write 5 E4") == ["! That runs past the end. The next verse has 4 beats."]
+    _ = hear_verse("ann", 3, beats: 4)
+
+    _ = say("ann", "beats 16")
+    draft = say("ann", "show next")
+    tenor = scored_for(:tenor, draft)
+    expect tenor[0] == "■LA  E4" and tenor[1..4].all(note => is_stand_ins(note))
+    expect tenor[4..] == gaps(12)
+    expect scored_for(:bass, draft)[8..10] == ["◣FA  C3", "●SOL G2"]
+  })
+}
+
+test "a singer who doesn't lead clears their whole part, and leaves the tune" {
+  with_server(() => {
+    sit("ann", "tenor")
+    sit("bo", "alto")
+    tune = scored_for(:tenor, say("ann", "show"))
+    _ = say("ann", "beats 4")
+    expect say("bo", "clear") == ["* bo clears the alto for the next verse."]
+    _ = say("ann", "beats 16")
+    draft = say("ann", "show next")
+    expect scored_for(:alto, draft) == gaps(16)
+    expect tune.size == 16 and scored_for(:tenor, draft) == tune
   })
 }
 
