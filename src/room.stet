@@ -280,11 +280,6 @@ spec fn is_rewritten(
     }
 }
 
-spec fn is_cleared(before: Song, after: Song, section: Section) -> Bool {
-  differs_only_in(before, after, section, 0, before.draft.size)
-    and every sketch in after.draft { sketch.at(section) is none }
-}
-
 // The beats `first..end` are in the draft, and all is as it was except this section of them.
 spec fn differs_only_in(before: Song, after: Song, section: Section, first: Int, end: Int) -> Bool {
   after.draft.size == before.draft.size
@@ -307,7 +302,7 @@ pub fn Room.answer(edit self, edit tx: Tx, name: Name, request: Request) {
       @company.has_seated(name, section) and is_rewritten(old @song, @song, section, first, marks)
     }
     :clear if succeeds => any section: Section {
-      @company.has_seated(name, section) and is_cleared(old @song, @song, section)
+      @company.has_seated(name, section) and @song.has_cleared(old @song, section)
     }
     :resize(beats) if succeeds => @song.draft.size == beats
       and @song.has_same_writing(old @song)

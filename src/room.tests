@@ -160,7 +160,7 @@ fn act(edit room: Room, edit model: Model, event: Event) {
     :clear(person) => {
       expect room.accepts(person, :clear) == model.seats.has(person)
       section = model.seats.get(person) else return
-      for beat in 0..model.beats { model.put(section, beat, none) }
+      for beat in 0..song.max_beats { model.put(section, beat, none) }
     }
     :resize(person, beats) => {
       expect room.accepts(person, :resize(beats)) == model.leads(person)
@@ -257,6 +257,17 @@ test "a phrase lands where it's meant to, whatever it's written over" (
   later: Phrase,
 ) {
   check_against_model([:write(:ann, 0, earlier), :write(:ann, 0, later), :write(:bo, 2, later)])
+}
+
+// Few of them clear a part while it has notes that are cut off, either.
+test "a clear empties one whole part, whatever was written and cut off" (
+  phrase: Phrase,
+  beats: Beats,
+  later: [Event; 2],
+) {
+  written: List<Event> = [:resize(:ann, 8), :write(:ann, 4, phrase), :write(:bo, 4, phrase)]
+  cleared: List<Event> = [:resize(:ann, beats), :clear(each(Person.ann, Person.bo))]
+  check_against_model(written + cleared + later)
 }
 
 test "someone who asks for many scores, and reads them, still hears the beats" {

@@ -55,6 +55,20 @@ pub spec fn Song.has_same_writing(self, before: Song) -> Bool {
   }
 }
 
+// The section has no note on any beat, even one that's cut off, and all else is as it was.
+pub spec fn Song.has_cleared(self, before: Song, section: Section) -> Bool {
+  now = @draft + @cut_beats
+  was = before.draft + before.cut_beats
+  @draft.size == before.draft.size
+    and now.size == was.size
+    and @is_called == before.is_called
+    and every beat in 0..now.size {
+      every part: Section {
+        now[beat].at(part) == if part == section { none } else { was[beat].at(part) }
+      }
+    }
+}
+
 // The draft has exactly the notes of `chords`, with no gaps.
 pub spec fn is_draft_of(draft: [Sketch], chords: [Chord]) -> Bool {
   draft.size == chords.size and every beat in 0..draft.size {
