@@ -6,7 +6,6 @@ The brief leaves these open. Each has the answer that the program gives today.
 - **What happens to the beats that a seated singer hasn't written?** They stay as the stand-in last sang them, since stand-ins fill *empty* sections. A stand-in enters an occupied section only for a beat that has no note at all.
 - **Do the ranges bind people too?** No, only stand-ins.
 - **What survives a restart?** Only the songbook. The song starts again from the opening tune.
-- **Should `clear` reach beats that `beats` has cut off?** It doesn't, so after `beats 4`, `clear` and `beats 16`, the old tune is back from beat 5. The alternative erases notes that the singer can't see.
 - **Should a flood be able to slow everyone's commands?** It can, though the beats stay on time. With 250 addresses flooding, a command waits about 2 s, and with 250 connections flooding from the singer's own address, about 7 s. The alternative is to hear quiet visitors first, or to disconnect those who flood.
 - **Who can take a page out of the songbook?** Nobody, so junk stays, and a full book is full for good. One address can fill it in a week, and 170 in about two minutes. The alternative is a way for the owner to remove pages.
 - **Must titles look different, and be visible?** No. "Café" and "CAFÉ" are two titles, and a no-break space alone is another. The alternative is to compare and trim them by Unicode's rules.
@@ -19,6 +18,7 @@ The brief leaves these open. Each has the answer that the program gives today.
 5. Everyone who is listening hears the same beats, in the same order, however much the others type.
 6. Only the leader saves a verse, and everyone who stays seated gets a turn to lead.
 7. Once I'm told that a verse is in the songbook, it stays there as it was sung.
+8. Once I clear my part, nothing that people had written in it comes back unless someone writes it again or calls a page, and no other part loses a note.
 
 ## Other rules
 - A name is 1 to 16 letters (a to z) or digits, in lower case, and is held only while its visitor is connected. A first line that isn't a name closes the connection, and so does a minute's silence before it.
@@ -29,7 +29,7 @@ The brief leaves these open. Each has the answer that the program gives today.
 - Stand-ins vary their parts from verse to verse, and prefer to begin and end on a chord of C.
 - The room's preference is the rounded average of those present who have stated one, seated or not. It's 7 if nobody has.
 - A new singer joins the back of the line to lead, and keeps their place if they change section. If the leader stands aside or goes, the next in line leads at once, for the rest of that verse and three more.
-- Beats that `beats` cuts off come back if the verse is lengthened again, but not after a `call`. Stand-ins fill any that are new.
+- Beats that `beats` cuts off come back if the verse is lengthened again, but not after a `call`. In a section that has been cleared since, they come back as gaps. `write` can't reach them while they're cut off. Stand-ins fill any beats that are new.
 - `call` replaces the whole draft, including what people had written in it. The page is sung once as it was saved, apart from edits made after the call.
 - The current verse and the 50 before it can be shown or saved.
 - A title is 1 to 60 characters, and can be used only once, ignoring the case of a to z. Pages are never removed.

@@ -31,7 +31,7 @@ Everything that changes the music takes effect together, when the next verse beg
 |-|-|
 | `join alto`, `leave` | take over treble, alto, tenor or bass, or stand aside |
 | `write 5 fa sol+ G4 - ?` | rewrite your part from beat 5. `fa` is the nearest fa to the note before, `sol+` is the next sol above it (`sol-` is below), `G4` is an exact pitch, `-` is a rest, and `?` leaves the beat to the stand-in. If your first note is a syllable, it's placed by the note that it replaces |
-| `clear` | ask the stand-in for a whole new part |
+| `clear` | ask the stand-in for a whole new part, including any beats that `beats` has cut off |
 | `prefer open 9` | ask for full chords (0), or bare fifths and octaves (10) |
 | `prefer steps 2` | ask for bold leaps (0), or singable steps (10) |
 | `show`, `show 1`, `show next` | see this verse, a recent one, or the draft of the next |
@@ -57,7 +57,9 @@ The proofs start at a command that has already been read, and stop at the visito
 - In every verse, each stand-in's note is within its section's range.
 - Each new verse has every note and rest that people have in the draft, on the same beat and in the same section.
 - Only `write`, `clear` and `call` change what people wrote. Coming, going, singing and changing the number of beats lose none of it, even on beats that are cut off.
-- A `write` or a `clear` changes only the beats that it's aimed at, in the singer's own section. Each gets the pitch, syllable, rest or gap that was asked for. One that's refused leaves the song as it was.
+- A `write` changes only the beats that it's aimed at, in the singer's own section. Each gets the pitch, syllable, rest or gap that was asked for.
+- A `clear` leaves a gap on every beat of the singer's own section, even those that are cut off, and changes no other section.
+- A `write` or a `clear` that's refused leaves the song as it was.
 - A seated singer can always `clear`, or write pitches, rests and gaps that fit in the verse.
 - `call` makes the draft exactly the page, and leaves nothing of the tune before it.
 - In an occupied section, or in the first verse after a `call`, stand-ins only fill gaps. They would also replace a stand-in's note that's out of range, which only a page saved under other ranges could have.

@@ -369,7 +369,7 @@ pub fn Room.answer(edit self, edit tx: Tx, name: Name, request: Request) {
     :write(first, marks) => @write(edit tx, name, first, marks)
     :clear => {
       section = @company.seat_of(name)
-      @song.write(section, 0, @song.draft.map(_ => none))
+      @song.clear(section)
       @outboxes.tell_everyone(edit tx, "* {name} clears the {section.name} for the next verse.")
     }
     :prefer(quality, liking) => {

@@ -28,8 +28,8 @@ pub type Song {
     @verse == old @verse or (old @is_on_last_beat() and @beat == 0)
   }
 
-  // Only a write or a call changes what people wrote.
-  claim every method except [write, call] { @has_same_writing(old self) }
+  // Only a write, a clear or a call changes what people wrote.
+  claim every method except [write, clear, call] { @has_same_writing(old self) }
 
   // A page that's been called stays called until a verse begins.
   claim every method except [advance] {
@@ -121,6 +121,15 @@ pub fn Song.write(edit self, section: Section, first: Size, notes: [Note?]) {
 
     @draft[first + offset].at(section) = note
   }
+}
+
+// Leaves every beat of one section to the stand-in, including those that are cut off.
+pub fn Song.clear(edit self, section: Section) {
+  claim @verse == old @verse and @beat == old @beat
+  claim @has_cleared(old self, section)
+
+  for edit sketch in @draft { sketch.at(section) = none }
+  for edit sketch in @cut_beats { sketch.at(section) = none }
 }
 
 pub fn Song.resize(edit self, beats: Length) {
