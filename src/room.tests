@@ -283,6 +283,51 @@ test "a page that's called, and then edited or resized, keeps the rest of its no
   check_against_model([:finish_verse, :call(:ann), change])
 }
 
+// Returns the columns, counted in characters, at which one of `starts` begins.
+fn columns_of(line: Str, starts: [Text]) -> List<Int> {
+  offsets = List.filled_by(line.size, at => at)
+  found = offsets.filter(at => starts.any(start => line.bytes[at..].starts_with(start)))
+  found.map(at => line[..at].char_count())
+}
+
+// Checks that each beat's notes begin under the names that were last shown above it. Returns the
+// number of beats.
+fn check_columns(heard: Str) -> Int {
+  var names = List<Int>(), beats = 0
+  for line in heard.lines() {
+    if line.trim().starts_with("treble") {
+      names = columns_of(line, Section.all.map(section => "{section.name}"))
+    } else if line.bytes[0].is_digit() {
+      expect names.size == 4
+      expect columns_of(line, Syllable.all.map(syllable => "{syllable.shape}")) == names
+      beats += 1
+    }
+  }
+
+  beats
+}
+
+test "notes are under their sections' names from a verse's start, for a newcomer and after listen" {
+  number = each(9_999, 10_000, 100_000)
+  var room = Room { song: song.at_verse(number - 1) }, tx = Tx.for_test()
+  room.arrive(edit tx, "ann")
+  room.arrive(edit tx, "cy")
+  room.answer(edit tx, "cy", :hush)
+  for _ in 0..16 { room.sing_beat(edit tx) }
+  expect room.song.verse.number == number
+
+  room.arrive(edit tx, "bo")
+  room.answer(edit tx, "cy", :listen)
+  room.sing_beat(edit tx)
+  (name, beats) = each(("ann", 17), ("bo", 1), ("cy", 1))
+  heard = room.outboxes.collect(name).text
+  expect check_columns(heard) == beats
+  if number == 9_999 {
+    expect heard.lines().has("        treble      alto        tenor       bass")
+    expect columns_of(heard.lines().last() else "", ["9999.02 ", "◣FA  C4"]) == [0, 32]
+  }
+}
+
 type Verb = write | save | show | book | page | call | beats | prefer | join
 
 test "any line is understood or refused, without a panic" (

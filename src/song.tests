@@ -8,6 +8,12 @@ fn Song.finish_verse(edit self, occupied: Parts<Bool> = nobody) {
   }
 }
 
+// The opening tune, at the start of a verse that could take days to reach.
+pub fn at_verse(number: Int) -> Song {
+  opening = Song()
+  Song { ..opening, verse: Verse { ..opening.verse, number } }
+}
+
 test "edits wait for the next verse, and then stay" {
   var song = Song()
   opening = song.verse
