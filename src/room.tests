@@ -328,6 +328,37 @@ test "notes are under their sections' names from a verse's start, for a newcomer
   }
 }
 
+type Digits = Int where 1 <= it <= 18
+type Attention = hush | listen | come_back
+
+// Each run begins in the last verse that has so many digits, and sings on into the next.
+test "notes are under their sections' names in any verse, whenever someone starts listening" (
+  digits: Digits,
+  steps: [(Attention, Beat); 6],
+) {
+  var room = Room { song: song.at_verse(10.pow(digits) - 1) }, tx = Tx.for_test()
+  room.arrive(edit tx, "ann")
+  room.arrive(edit tx, "bo")
+  for _ in 0..10 { room.sing_beat(edit tx) }
+
+  for (step, beats) in steps {
+    match step {
+      :hush => room.answer(edit tx, "bo", :hush)
+      :listen => room.answer(edit tx, "bo", :listen)
+      :come_back => {
+        _ = check_columns(room.outboxes.collect("bo").text)
+        room.depart(edit tx, "bo")
+        room.arrive(edit tx, "bo")
+      }
+    }
+
+    for _ in 0..=beats { room.sing_beat(edit tx) }
+  }
+
+  _ = check_columns(room.outboxes.collect("bo").text)
+  expect check_columns(room.outboxes.collect("ann").text) >= 16
+}
+
 type Verb = write | save | show | book | page | call | beats | prefer | join
 
 test "any line is understood or refused, without a panic" (
