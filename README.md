@@ -80,7 +80,7 @@ The proofs start at a command that has already been read, and stop at the visito
 
 ## What's only tested
 - Reading commands, and passing the right one, with the right visitor and page, to the proved code.
-- Which octave a syllable lands in, how beats and scores are written out, and the tempo.
+- Which octave a syllable lands in, how beats and scores are written out, and the tempo. The columns are tested with verse numbers of up to 19 digits.
 - That announcements reach everyone, and that outboxes are sent whole and in order. The tests include a full room of 256, a visitor who stops reading, a save on a slow disk, and a flood from 200 addresses.
 - That a flood is slowed to the limits in NOTES.md, and that others are still heard during it.
 - That the 50 verses before this one are remembered.

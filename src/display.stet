@@ -31,14 +31,18 @@ fn row(label: Str, cells: [Text], width: Size) -> Text {
   line.trim_end()
 }
 
-// This goes above the lines of a verse's beats.
-pub fn column_names() -> Text {
-  row("", Section.all.map(section => "{section.name}"), beat_column_width)
+// All of a verse's labels are the same size, since its beats have at most two digits.
+fn beat_label(verse: Verse, beat: Int) -> Text { "{verse.number}.{(beat + 1).zero_pad(2)}" }
+
+// This goes above the lines of a verse's beats, and leaves room for their labels.
+pub fn column_names(verse: Verse) -> Text {
+  margin = " ".repeat(beat_label(verse, 0).size)
+  row(margin, Section.all.map(section => "{section.name}"), beat_column_width)
 }
 
 pub fn beat_line(verse: Verse, beat: Int) -> Text {
   notes = Section.all.map(section => note_text(verse.chords[beat].at(section)))
-  row("{verse.number}.{(beat + 1).zero_pad(2)}", notes, beat_column_width)
+  row(beat_label(verse, beat), notes, beat_column_width)
 }
 
 // Lays out the four parts one above another, as a tunebook does.

@@ -9,7 +9,7 @@ const chord: Chord = Parts {
 
 test "a beat is a line of syllables, under the sections' names" {
   verse = Verse { number: 12, chords: [chord, chord] }
-  expect column_names() == "        treble      alto        tenor       bass"
+  expect column_names(verse) == "        treble      alto        tenor       bass"
   expect beat_line(verse, 1) == "12.02   ●sol G4      -          ◆MI  B3     ■la  E3"
 }
 

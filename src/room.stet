@@ -98,7 +98,7 @@ pub fn Room.arrive(edit self, edit tx: Tx, name: Name) {
     name,
     "Try: join tenor, and then: write 1 sol la fa sol. Type help for more.",
   )
-  @outboxes.tell(edit tx, name, "{@verse_heading()}\n{display.column_names()}")
+  @outboxes.tell(edit tx, name, "{@verse_heading()}\n{display.column_names(@song.verse)}")
 }
 
 pub fn Room.depart(edit self, edit tx: Tx, name: Name) {
@@ -173,7 +173,7 @@ pub fn Room.sing_beat(edit self, edit tx: Tx) {
   if @song.beat == 0 {
     change_rota(edit @rota, edit @outboxes, edit tx, turns => turns.begin_verse())
     @outboxes.tell_everyone(edit tx, @verse_heading())
-    @tell_listeners(edit tx, display.column_names())
+    @tell_listeners(edit tx, display.column_names(@song.verse))
   }
 
   @tell_listeners(edit tx, display.beat_line(@song.verse, @song.beat))
@@ -353,7 +353,7 @@ pub fn Room.answer(edit self, edit tx: Tx, name: Name, request: Request) {
     }
     :listen => {
       @company.set_listening(name, true)
-      @outboxes.tell(edit tx, name, display.column_names())
+      @outboxes.tell(edit tx, name, display.column_names(@song.verse))
     }
     :join(section) => {
       @company.set_seat(name, section)
