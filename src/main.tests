@@ -569,6 +569,25 @@ test "the leader saves a verse as it was sung, and it survives a power failure" 
   })
 }
 
+fn saved_as(title: Str, page: Int) -> List<Text> {
+  ["* ann saves verse 1 as \"{title}\", on page {page} of the songbook."]
+}
+
+test "a title needs a letter or a digit, in any script" {
+  with_server(() => {
+    sit("ann", "tenor")
+    for title in ["\u{a0}", "\u{200b}", "..."] {
+      expect say("ann", "save 1 {title}") == ["! A title needs a letter or a digit."]
+    }
+
+    expect say("ann", "save 1")
+      == ["! Try it like this: save 3 Morning Light (a verse, and a title of up to 60 characters)"]
+    expect say("ann", "book") == ["The songbook has 0 pages."]
+    expect say("ann", "save 1 朝の光") == saved_as("朝の光", 1)
+    expect say("ann", "save 1 1551") == saved_as("1551", 2)
+  })
+}
+
 test "a page that's called is sung once as it was saved, and then the stand-ins are free again" {
   with_server(() => {
     sit("ann", "tenor")
