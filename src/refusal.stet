@@ -10,6 +10,7 @@ pub type Refusal =
   | not_a_note
   | no_such_verse(oldest: Int, newest: Int)
   | no_such_page
+  | blank_title
   | title_taken(page: Int)
   | book_full
   | saving_too_often
@@ -27,6 +28,7 @@ pub fn Refusal.explanation(self) -> Text {
       "A note is fa, sol, la or mi, perhaps with + or -, or a pitch such as G4, or - or ?."
     :no_such_verse(oldest, newest) => "The room remembers verses {oldest} to {newest}."
     :no_such_page => "The songbook has no such page. Type book to see what it has."
+    :blank_title => "A title needs a letter or a digit."
     :title_taken(page) => "Page {page} already has that title."
     :book_full => "The songbook is full."
     :saving_too_often => "That's a lot of saving. Try again in a while."

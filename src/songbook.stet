@@ -1,4 +1,5 @@
 // The songbook, which is all that's kept on disk.
+import unicode
 import server/saved_state
 import server/store
 import ./company { Name }
@@ -49,6 +50,11 @@ pub const database = saved_state.Database<Songbook>.new()
 pub fn Songbook.add(edit self, page: Page) -> Int {
   claim if succeeds {
     not (old self).pages.has(result) and @pages.get(result) == page
+  }
+
+  // A new page's title has a letter or a digit.
+  claim if succeeds {
+    any char in page.title.char_list() { unicode.is_letter(char) or unicode.is_digit(char) }
   }
 
   if @pages.find(indexes => indexes.title, page.title.lower_ascii()) is some((number, _)) {

@@ -12,6 +12,38 @@ test "a title is used only once, whatever its case" {
   expect book.page(3) fails :no_such_page
 }
 
+table Glyph        | typed: Str  | is_enough: Bool {
+  latin            | "x"         | true
+  cyrillic         | "Ж"         | true
+  han              | "光"        | true
+  deseret          | "\u{10400}" | true
+  digit            | "7"         | true
+  arabic_digit     | "\u{663}"   | true
+  space            | " "         | false
+  no_break_space   | "\u{a0}"    | false
+  zero_width_space | "\u{200b}"  | false
+  soft_hyphen      | "\u{ad}"    | false
+  blank_braille    | "\u{2800}"  | false
+  accent           | "\u{301}"   | false
+  period           | "."         | false
+  underscore       | "_"         | false
+  shape            | "◣"         | false
+  emoji            | "\u{1f3b5}" | false
+}
+
+type Glyphs = List<Glyph> where 1 <= it.size <= 4
+
+test "a title is taken just if it has a letter or a digit, and is kept as typed" (glyphs: Glyphs) {
+  title = Title.of(glyphs.map(glyph => glyph.typed).join("")) else panic("these are printable")
+  var book = Songbook {}
+  if glyphs.any(glyph => glyph.is_enough) {
+    expect book.add(page_called(title)) == 1 and book.page(1).title == title
+  } else {
+    expect book.add(page_called(title)) fails :blank_title
+    expect book.pages.size() == 0
+  }
+}
+
 test "a full book takes no more, and is listed twenty pages at a time" {
   var book = Songbook {}
   expect book.listing(none) == "The songbook has 0 pages."
