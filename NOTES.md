@@ -33,6 +33,7 @@ The brief leaves these open. Each has the answer that the program gives today.
 - `call` replaces the whole draft, including what people had written in it. The page is sung once as it was saved, apart from edits made after the call.
 - The current verse and the 50 before it can be shown or saved.
 - A title is 1 to 60 characters, and can be used only once, ignoring the case of a to z. Pages are never removed.
+- A new title needs a letter or a decimal digit, in any script. Numerals such as Ⅷ and ² are neither. That's checked after who leads and which verse it is, and a title that's refused counts as a try at saving.
 - Each note of a beat begins under its section's name. From verse 10,000, the names and the notes both move a column to the right for each extra digit.
 - A hushed visitor still hears of each new verse and of what people do.
 - The room holds 256 visitors, and the songbook 10,000 pages. Once the room is three quarters full, an address on the Internet may hold only half of it. An address may try 60 saves an hour, and is slowed to 40 lines a second, blank or not. The whole room is slowed to 80, and then those who are waiting are heard in a random order. A visitor is disconnected for a line over 512 bytes, for leaving one unfinished for 10 minutes, or for falling 64 KB behind.

@@ -75,6 +75,7 @@ The proofs start at a command that has already been read, and stop at the visito
 
 **The songbook.** These assume that the store's library works as its authors say.
 - A page is added only after a check that the singer who signs it was the leader. It has their title, and the verse that they asked for as it was sung.
+- A new page's title has a letter or a digit, as the Unicode library defines them.
 - A save is announced only after the store has accepted it.
 - No page is ever changed or removed. This is checked at run time too.
 

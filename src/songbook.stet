@@ -19,6 +19,11 @@ fn is_title(text: Str) -> Bool {
     and not text.char_list().any(char => char < ' ' or char.is_unsafe_to_print())
 }
 
+// Only a new title has to pass this. It isn't part of Title, since a saved page may not.
+fn has_letter_or_digit(title: Str) -> Bool {
+  title.char_list().any(char => unicode.is_letter(char) or unicode.is_digit(char))
+}
+
 pub data Page { title: Title, saved_by: Name, chords: List<Chord> }
 
 data PageIndexes { title: store.Index<Text> }
@@ -57,6 +62,7 @@ pub fn Songbook.add(edit self, page: Page) -> Int {
     any char in page.title.char_list() { unicode.is_letter(char) or unicode.is_digit(char) }
   }
 
+  if not has_letter_or_digit(page.title) { fail Refusal.blank_title }
   if @pages.find(indexes => indexes.title, page.title.lower_ascii()) is some((number, _)) {
     fail Refusal.title_taken(number)
   }
