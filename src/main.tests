@@ -15,8 +15,15 @@ const greeting = "This is the Hollow Square. What's your name?"
 // The beats are slow, so that a test can say a good deal within one verse.
 const beat_length = 5s
 
-fn with_server(scenario: fn()) {
-  scenarios.run(main, settings: ["--listen", "127.0.0.1:8090", "--beat", "{beat_length}"], scenario)
+fn with_server(scenario: fn()) { with_server_on([], scenario) }
+
+fn with_server_on(files: [(Str, [u8])], scenario: fn()) {
+  scenarios.run(
+    main,
+    settings: ["--listen", "127.0.0.1:8090", "--beat", "{beat_length}"],
+    files: files,
+    scenario,
+  )
 }
 
 fn lines_of(reply: scenarios.Reply) -> List<Text> {
@@ -585,6 +592,60 @@ test "a title needs a letter or a digit, in any script" {
     expect say("ann", "book") == ["The songbook has 0 pages."]
     expect say("ann", "save 1 朝の光") == saved_as("朝の光", 1)
     expect say("ann", "save 1 1551") == saved_as("1551", 2)
+  })
+}
+
+const first_page_has_it: List<Text> = ["! Page 1 already has that title."]
+
+test "a title is the same in any case, however its accents were typed, and after a restart" {
+  with_server(() => {
+    sit("ann", "tenor")
+    expect say("ann", "save 1 Caf\u{e9}") == saved_as("Caf\u{e9}", 1)
+    expect say("ann", "save 1 CAF\u{c9}") == first_page_has_it
+    expect say("ann", "save 1 Cafe\u{301}") == first_page_has_it
+    expect say("ann", "save 1 Cafe") == saved_as("Cafe", 2)
+
+    send_sigterm()
+    close("ann")
+    start([])
+    sit("ann", "tenor")
+    expect say("ann", "save 1 CAF\u{c9}") == first_page_has_it
+  })
+}
+
+test "a title is the same with any kind of space, but not with none" {
+  with_server(() => {
+    sit("ann", "tenor")
+    expect say("ann", "save 1 Morning Light") == saved_as("Morning Light", 1)
+    expect say("ann", "save 1 Morning\u{a0}Light") == first_page_has_it
+    expect say("ann", "save 1 \u{3000}Morning Light") == first_page_has_it
+    expect say("ann", "save 1 MorningLight") == saved_as("MorningLight", 2)
+  })
+}
+
+// An earlier release saved the opening verse here three times, under titles that are now refused.
+const old_songbook = embed "old_songbook/"
+
+test "a songbook that has blank and matching titles still opens, and keeps its pages" {
+  with_server_on(old_songbook, () => {
+    sit("ann", "tenor")
+    verse = say("ann", "show")
+    headings: List<Text> = [
+      "Page 1: \"Caf\u{e9}\", 16 beats, saved by ann",
+      "Page 2: \"CAF\u{c9}\", 16 beats, saved by ann",
+      "Page 3: \"\u{a0}\", 16 beats, saved by ann",
+    ]
+
+    expect say("ann", "book") == ["The songbook has 3 pages."] + headings
+    for index, heading in headings {
+      expect say("ann", "page {index + 1}") == [heading] + verse[1..]
+    }
+
+    expect say("ann", "call 3") == ["* ann calls page 3, \"\u{a0}\", for the next verse."]
+    expect say("ann", "save 1 caf\u{e9}") == first_page_has_it
+    expect say("ann", "save 1 CAF\u{c9}") == first_page_has_it
+    expect say("ann", "save 1 \u{a0}") == ["! A title needs a letter or a digit."]
+    expect say("ann", "save 1 Evening Shade") == saved_as("Evening Shade", 4)
   })
 }
 
