@@ -44,6 +44,72 @@ test "a title is taken just if it has a letter or a digit, and is kept as typed"
   }
 }
 
+// Each row has three ways to type one thing, and no two rows mean the same.
+table Symbol | one: Str   | two: Str          | three: Str {
+  e          | "e"        | "E"               | "e"
+  e_acute    | "\u{e9}"   | "\u{c9}"          | "e\u{301}"
+  e_stacked  | "\u{1ec7}" | "E\u{302}\u{323}" | "\u{1eb9}\u{302}"
+  sharp_s    | "ß"        | "SS"              | "ẞ"
+  sigma      | "σ"        | "Σ"               | "ς"
+  short_i    | "\u{439}"  | "\u{419}"         | "\u{418}\u{306}"
+}
+
+type Way = Int where 0 <= it < 3
+
+table Space  | typed: Str {
+  plain      | " "
+  no_break   | "\u{a0}"
+  wide       | "\u{3000}"
+  zero_width | "\u{200b}"
+  run        | "\u{202f} \u{2003}\u{feff}"
+}
+
+// The first or the second of two symbols, with any spaces around it.
+data Stroke { before: Space?, is_second: Bool, way: Way, after: Space? }
+
+// Tries to add the page, and returns the number of the one that it's refused for.
+fn Songbook.holder_of(edit self, page: Page) -> Int? {
+  _ = @add(page) catch :title_taken(number) { return number }
+  none
+}
+
+test "a title is refused just if an earlier page's means the same" (
+  symbols: (Symbol, Symbol),
+  saves: [[Stroke; 2]; 8],
+) {
+  var book = Songbook {}, meanings = List<Text>()
+  for strokes in saves {
+    var typed = "", meaning = ""
+    for stroke in strokes {
+      symbol = if stroke.is_second { symbols.1 } else { symbols.0 }
+      spelling = [symbol.one, symbol.two, symbol.three][stroke.way]
+      typed.add("{stroke.before?.typed else ""}{spelling}{stroke.after?.typed else ""}")
+      meaning.add(symbol.name)
+    }
+
+    if strokes[0].after is not none or strokes[1].before is not none { meaning.add(", apart") }
+    page = page_called(Title.of(typed) else panic("these are printable"))
+    if meanings.find(meaning) is some(index) {
+      expect book.holder_of(page) == index + 1
+    } else {
+      meanings.push(meaning)
+      expect book.add(page) == meanings.size and book.page(meanings.size).title == typed
+    }
+  }
+}
+
+test "i has the capital that Turkish gives it as well as the usual one, and its dot counts" {
+  var book = Songbook {}
+  (first, second) =
+    each((page_called("sık"), page_called("sik")), (page_called("sik"), page_called("sık")))
+  expect book.add(first) == 1 and book.add(second) == 2
+  expect book.add(page_called("SIK")) fails :title_taken(1)
+
+  expect book.add(page_called("ipek")) == 3
+  expect book.add(page_called(each("İPEK", "I\u{307}pek", "IPEK"))) fails :title_taken(3)
+  expect book.add(page_called("İz")) == 4 and book.add(page_called("Iz")) == 5
+}
+
 test "a full book takes no more, and is listed twenty pages at a time" {
   var book = Songbook {}
   expect book.listing(none) == "The songbook has 0 pages."
