@@ -8,7 +8,6 @@ The brief leaves these open. Each has the answer that the program gives today.
 - **What survives a restart?** Only the songbook. The song starts again from the opening tune.
 - **Should a flood be able to slow everyone's commands?** It can, though the beats stay on time. With 250 addresses flooding, a command waits about 2 s, and with 250 connections flooding from the singer's own address, about 7 s. The alternative is to hear quiet visitors first, or to disconnect those who flood.
 - **Who can take a page out of the songbook?** Nobody, so junk stays, and a full book is full for good. One address can fill it in a week, and 170 in about two minutes. The alternative is a way for the owner to remove pages.
-- **Must titles look different, and be visible?** No. "Café" and "CAFÉ" are two titles, and a no-break space alone is another. The alternative is to compare and trim them by Unicode's rules.
 
 ## Rules that must always hold
 1. All four parts always have the same number of beats.
@@ -19,6 +18,8 @@ The brief leaves these open. Each has the answer that the program gives today.
 6. Only the leader saves a verse, and everyone who stays seated gets a turn to lead.
 7. Once I'm told that a verse is in the songbook, it stays there as it was sung.
 8. Once I clear my part, nothing that people had written in it comes back unless someone writes it again or calls a page, and no other part loses a note.
+9. A new page never has the same title as an earlier one.
+10. Every page that was ever saved stays as it was.
 
 ## Other rules
 - A name is 1 to 16 letters (a to z) or digits, in lower case, and is held only while its visitor is connected. A first line that isn't a name closes the connection, and so does a minute's silence before it.
@@ -32,7 +33,10 @@ The brief leaves these open. Each has the answer that the program gives today.
 - Beats that `beats` cuts off come back if the verse is lengthened again, but not after a `call`. In a section that has been cleared since, they come back as gaps. `write` can't reach them while they're cut off. Stand-ins fill any beats that are new.
 - `call` replaces the whole draft, including what people had written in it. The page is sung once as it was saved, apart from edits made after the call.
 - The current verse and the 50 before it can be shown or saved.
-- A title is 1 to 60 characters, and can be used only once, ignoring the case of a to z. Pages are never removed.
+- A title is 1 to 60 characters, and can be used only once. Pages are never removed.
+- Two titles are the same if they differ only in case, in whether an accent was typed as part of its letter or after it, or in spacing. Accents themselves count. The refusal names the lowest such page.
+- For that, every kind of space is an ordinary one, including the zero-width U+200B and U+FEFF. A run of them is one, and those at either end don't count. "Straße" is the same as "STRASSE". Turkish capitals count as well as the usual ones, so "SIK" is the same as both "sık" and "sik", though those two differ.
+- A songbook that already has blank or matching titles opens, and those pages can be read and called like any others.
 - A new title needs a letter or a decimal digit, in any script. Numerals such as Ⅷ and ² are neither. That's checked after who leads and which verse it is, and a title that's refused counts as a try at saving.
 - Each note of a beat begins under its section's name. From verse 10,000, the names and the notes both move a column to the right for each extra digit.
 - A hushed visitor still hears of each new verse and of what people do.

@@ -47,6 +47,8 @@ Seated singers take turns to lead, for three verses each. The leader can also ty
 | `call 1` | sing page 1 next |
 | `beats 24` | make all four parts that long, from 4 to 64 |
 
+A title needs a letter or a digit, in any script. It also has to differ from every earlier one by more than case, spacing or how its accents were typed. That doesn't catch every title that looks blank or looks like another: a few letters are invisible, other invisible characters count as a difference, and a Latin A isn't a Cyrillic А.
+
 Lines from the server begin with `~` for a new verse, `*` for something that a person did, and `!` for a refusal.
 
 ## What's proved
@@ -76,6 +78,7 @@ The proofs start at a command that has already been read, and stop at the visito
 **The songbook.** These assume that the store's library works as its authors say.
 - A page is added only after a check that the singer who signs it was the leader. It has their title, and the verse that they asked for as it was sung.
 - A new page's title has a letter or a digit, as the Unicode library defines them.
+- No earlier page's title has the same key as a new page's, where a key is what titles are compared by. That keys ignore just case, spacing and how accents were typed is only tested.
 - A save is announced only after the store has accepted it.
 - No page is ever changed or removed. This is checked at run time too.
 
@@ -86,6 +89,7 @@ The proofs start at a command that has already been read, and stop at the visito
 - That a flood is slowed to the limits in NOTES.md, and that others are still heard during it.
 - That the 50 verses before this one are remembered.
 - That stand-ins follow the room's preferences, and don't clash with a lone tune.
+- That a title that's taken is refused with the lowest page that has it, and that an older songbook with blank or matching titles still opens.
 - That a save with a free title is accepted, and survives a crash or a power failure once it's announced.
 
 NOTES.md has the choices that were made where the brief is silent.

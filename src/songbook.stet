@@ -24,12 +24,33 @@ fn has_letter_or_digit(title: Str) -> Bool {
   title.char_list().any(char => unicode.is_letter(char) or unicode.is_digit(char))
 }
 
+// Titles that differ only in case, in spacing or in how their accents were typed have one key.
+fn title_key(title: Str) -> Text {
+  // Unicode doesn't count the zero-width spaces as white space.
+  spaced = title.replace("\u{200b}", " ").replace("\u{feff}", " ")
+  unicode.name_key(unicode.words(spaced).join(" "))
+}
+
+// In Turkish, the capital of i is İ and the capital of ı is I. One key can't cover that too, or it
+// would make i and ı the same letter.
+fn turkish_key(title: Str) -> Text {
+  title_key(unicode.nfc(title).replace("İ", "i").replace("I", "ı"))
+}
+
+spec fn is_same_title(one: Title, other: Title) -> Bool {
+  title_key(one) == title_key(other) or turkish_key(one) == turkish_key(other)
+}
+
 pub data Page { title: Title, saved_by: Name, chords: List<Chord> }
 
-data PageIndexes { title: store.Index<Text> }
+// These aren't unique, since a songbook that already has matching titles has to open.
+data PageIndexes { title: store.Index<Text>, turkish_title: store.Index<Text> }
 
 PageIndexes is store.Indexes<Int, Page> {
-  fn add_keys(edit self, _number: Int, page: Page) { @title.add_unique(page.title.lower_ascii()) }
+  fn add_keys(edit self, _number: Int, page: Page) {
+    @title.add(title_key(page.title))
+    @turkish_title.add(turkish_key(page.title))
+  }
 }
 
 // Pages are numbered from 1, in the order that they were saved.
@@ -62,15 +83,25 @@ pub fn Songbook.add(edit self, page: Page) -> Int {
     any char in page.title.char_list() { unicode.is_letter(char) or unicode.is_digit(char) }
   }
 
-  if not has_letter_or_digit(page.title) { fail Refusal.blank_title }
-  if @pages.find(indexes => indexes.title, page.title.lower_ascii()) is some((number, _)) {
-    fail Refusal.title_taken(number)
+  // No earlier page has the same title.
+  claim if succeeds {
+    every number: Int {
+      if (old @pages).row(number) is some(earlier) { not is_same_title(earlier.title, page.title) }
+    }
   }
 
+  if not has_letter_or_digit(page.title) { fail Refusal.blank_title }
+  if @first_page_titled(page.title) is some(number) { fail Refusal.title_taken(number) }
   if @pages.size() >= max_pages { fail Refusal.book_full }
   number = @pages.size() + 1
   @pages.insert(number, page)
   number
+}
+
+fn Songbook.first_page_titled(self, title: Title) -> Int? {
+  usual = @pages.all_with_key(indexes => indexes.title, title_key(title)).keys()
+  turkish = @pages.all_with_key(indexes => indexes.turkish_title, turkish_key(title)).keys()
+  (usual + turkish).min()
 }
 
 pub fn Songbook.page(self, number: Int) -> Page {
