@@ -1,14 +1,5 @@
 # Notes
 
-## Open questions
-The brief leaves these open. Each has the answer that the program gives today.
-- **Do a person's notes outlast their visit?** Yes. "Never alter" is read strictly, so they stay until another person changes them, and the stand-in sings only the other beats.
-- **What happens to the beats that a seated singer hasn't written?** They stay as the stand-in last sang them, since stand-ins fill *empty* sections. A stand-in enters an occupied section only for a beat that has no note at all.
-- **Do the ranges bind people too?** No, only stand-ins.
-- **What survives a restart?** Only the songbook. The song starts again from the opening tune.
-- **Should a flood be able to slow everyone's commands?** It can, though the beats stay on time. With 250 addresses flooding, a command waits about 2 s, and with 250 connections flooding from the singer's own address, about 7 s. The alternative is to hear quiet visitors first, or to disconnect those who flood.
-- **Who can take a page out of the songbook?** Nobody, so junk stays, and a full book is full for good. One address can fill it in a week, and 170 in about two minutes. The alternative is a way for the owner to remove pages.
-
 ## Rules that must always hold
 1. All four parts always have the same number of beats.
 2. A stand-in never sings outside its section's range.
@@ -24,8 +15,10 @@ The brief leaves these open. Each has the answer that the program gives today.
 ## Other rules
 - A name is 1 to 16 letters (a to z) or digits, in lower case, and is held only while its visitor is connected. A first line that isn't a name closes the connection, and so does a minute's silence before it.
 - A section can have many singers. Of two writes to one beat, the later wins.
+- A person's notes outlast their visit. They stay until another person changes them, and the stand-in sings only the other beats.
+- A seated singer's unwritten beats stay as the stand-in last sang them. A stand-in enters an occupied section only for a beat that has no note at all.
 - A syllable that has no earlier note in its `write`, and replaces none, is placed by the middle of the section's range. Of two that are equally near, the lower is taken.
-- People can write from C0 to B8. The stand-ins' ranges are treble D4-G5, alto G3-C5, tenor D3-G4 and bass G2-C4.
+- Ranges bind only stand-ins, and people can write from C0 to B8. The stand-ins' ranges are treble D4-G5, alto G3-C5, tenor D3-G4 and bass G2-C4.
 - The opening tune counts as written by a person.
 - Stand-ins vary their parts from verse to verse, and prefer to begin and end on a chord of C.
 - The room's preference is the rounded average of those present who have stated one, seated or not. It's 7 if nobody has.
@@ -33,11 +26,14 @@ The brief leaves these open. Each has the answer that the program gives today.
 - Beats that `beats` cuts off come back if the verse is lengthened again, but not after a `call`. In a section that has been cleared since, they come back as gaps. `write` can't reach them while they're cut off. Stand-ins fill any beats that are new.
 - `call` replaces the whole draft, including what people had written in it. The page is sung once as it was saved, apart from edits made after the call.
 - The current verse and the 50 before it can be shown or saved.
-- A title is 1 to 60 characters, and can be used only once. Pages are never removed.
+- A title is 1 to 60 characters, and can be used only once.
 - Two titles are the same if they differ only in case, in whether an accent was typed as part of its letter or after it, or in spacing. Accents themselves count. The refusal names the lowest such page.
 - For that, every kind of space is an ordinary one, including the zero-width U+200B and U+FEFF. A run of them is one, and those at either end don't count. "Straße" is the same as "STRASSE". Turkish capitals count as well as the usual ones, so "SIK" is the same as both "sık" and "sik", though those two differ.
 - A songbook that already has blank or matching titles opens, and those pages can be read and called like any others.
 - A new title needs a letter or a decimal digit, in any script. Numerals such as Ⅷ and ² are neither. That's checked after who leads and which verse it is, and a title that's refused counts as a try at saving.
+- Nobody can take a page out, so a full songbook stays full.
+- Only the songbook survives a restart. The song starts again from the opening tune.
 - Each note of a beat begins under its section's name. From verse 10,000, the names and the notes both move a column to the right for each extra digit.
 - A hushed visitor still hears of each new verse and of what people do.
 - The room holds 256 visitors, and the songbook 10,000 pages. Once the room is three quarters full, an address on the Internet may hold only half of it. An address may try 60 saves an hour, and is slowed to 40 lines a second, blank or not. The whole room is slowed to 80, and then those who are waiting are heard in a random order. A visitor is disconnected for a line over 512 bytes, for leaving one unfinished for 10 minutes, or for falling 64 KB behind.
+- A flood may slow everyone's commands, within those limits, but never the beats.

@@ -7,6 +7,8 @@ A four-part song that circles for as long as the server runs, after the manner o
 
 `--beat 2s` changes the tempo (a beat is 1s by default), and `--data DIR` moves the songbook from `./data`. There are no accounts, so anyone who can reach the address can sing.
 
+The songbook can fill up. It holds 10,000 pages and nobody can take one out, so once it's full, every save is refused. One address can fill it in a week, and many together in minutes. To begin a new book and keep the old, stop the server and start it with `--data` naming a new folder. The old folder is left as it is, and starting on it again brings that book back.
+
 ## Singing
 Connect with any line-by-line client that shows UTF-8, such as `nc 127.0.0.1 7040`, and type a name. Each beat arrives as a line:
 
