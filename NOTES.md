@@ -2,7 +2,7 @@
 
 ## Rules that must always hold
 1. All four parts always have the same number of beats.
-2. A stand-in never sings outside its section's range.
+2. A stand-in never sounds outside its section's range, in any key.
 3. A stand-in never changes a note that a person wrote.
 4. The verse that we're singing never changes under us. All our edits arrive together when the next one begins.
 5. Everyone who is listening hears the same beats, in the same order, however much the others type.
@@ -11,6 +11,9 @@
 8. Once I clear my part, nothing that people had written in it comes back unless someone writes it again or calls a page, and no other part loses a note.
 9. A new page never has the same title as an earlier one.
 10. Every page that was ever saved stays as it was.
+11. However often the key changes, people's notes keep their beats and syllables, and going back to the first key gives their pitches back exactly.
+12. Every note of a verse is in that verse's key.
+13. A page, old or new, always has the key and pitches that it was sung with.
 
 ## Other rules
 - A name is 1 to 16 letters (a to z) or digits, in lower case, and is held only while its visitor is connected. A first line that isn't a name closes the connection, and so does a minute's silence before it.
@@ -18,21 +21,26 @@
 - A person's notes outlast their visit. They stay until another person changes them, and the stand-in sings only the other beats.
 - A seated singer's unwritten beats stay as the stand-in last sang them. A stand-in enters an occupied section only for a beat that has no note at all.
 - A syllable that has no earlier note in its `write`, and replaces none, is placed by the middle of the section's range. Of two that are equally near, the lower is taken.
-- Ranges bind only stand-ins, and people can write from C0 to B8. The stand-ins' ranges are treble D4-G5, alto G3-C5, tenor D3-G4 and bass G2-C4.
+- Ranges bind only stand-ins, and people can write from C0 to B8. The stand-ins' ranges are treble D4-G5, alto G3-C5, tenor D3-G4 and bass G2-C4. They go by sound, so G#5 and Db4 are outside the treble's.
 - The opening tune counts as written by a person.
-- Stand-ins vary their parts from verse to verse, and prefer to begin and end on a chord of C.
+- Stand-ins vary their parts from verse to verse, and prefer to begin and end on the key's own chord.
+- On the last beat, if every note that stand-ins must leave alone is in the key's chord, so is every note that they choose. The bass then chooses the key note, and in a minor key none chooses the third. A rest doesn't stop that. The notes that they must leave alone include earlier stand-ins' in an occupied section or a called page, so a seated bass keeps its last C when C major becomes A minor.
+- Only the leader changes the key, which lasts until the next `key` or `call`. A `key` that names none of the 22 is told how to type it, whoever leads.
+- A change of key moves every note of the draft, cut-off beats too, by the new key's height less the old one's. A stand-in's note that would leave its range becomes a gap, and going back doesn't restore it. If a person's would leave C0 to B8, nothing changes.
+- A `write` is read in the draft's key, and is refused for its first pitch that the key doesn't spell that way, such as Cb4 in any key. That's checked after the singer's seat, and before whether the notes fit the scale or the verse.
 - The room's preference is the rounded average of those present who have stated one, seated or not. It's 7 if nobody has.
 - A new singer joins the back of the line to lead, and keeps their place if they change section. If the leader stands aside or goes, the next in line leads at once, for the rest of that verse and three more.
 - Beats that `beats` cuts off come back if the verse is lengthened again, but not after a `call`. In a section that has been cleared since, they come back as gaps. `write` can't reach them while they're cut off. Stand-ins fill any beats that are new.
-- `call` replaces the whole draft, including what people had written in it. The page is sung once as it was saved, apart from edits made after the call.
+- `call` replaces the whole draft, including its key and what people had written in it. The page is sung once as it was saved, apart from edits made after the call.
 - The current verse and the 50 before it can be shown or saved.
 - A title is 1 to 60 characters, and can be used only once.
 - Two titles are the same if they differ only in case, in whether an accent was typed as part of its letter or after it, or in spacing. Accents themselves count. The refusal names the lowest such page.
 - For that, every kind of space is an ordinary one, including the zero-width U+200B and U+FEFF. A run of them is one, and those at either end don't count. "Straße" is the same as "STRASSE". Turkish capitals count as well as the usual ones, so "SIK" is the same as both "sık" and "sik", though those two differ.
 - A songbook that already has blank or matching titles opens, and those pages can be read and called like any others.
 - A new title needs a letter or a decimal digit, in any script. Numerals such as Ⅷ and ² are neither. That's checked after who leads and which verse it is, and a title that's refused counts as a try at saving.
+- A page that was saved before there were keys is in C major.
 - Nobody can take a page out, so a full songbook stays full.
-- Only the songbook survives a restart. The song starts again from the opening tune.
+- Only the songbook survives a restart. The song starts again from the opening tune, in C major.
 - Each note of a beat begins under its section's name. From verse 10,000, the names and the notes both move a column to the right for each extra digit.
 - A hushed visitor still hears of each new verse and of what people do.
 - The room holds 256 visitors, and the songbook 10,000 pages. Once the room is three quarters full, an address on the Internet may hold only half of it. An address may try 60 saves an hour, and is slowed to 40 lines a second, blank or not. The whole room is slowed to 80, and then those who are waiting are heard in a random order. A visitor is disconnected for a line over 512 bytes, for leaving one unfinished for 10 minutes, or for falling 64 KB behind.
