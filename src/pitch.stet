@@ -1,7 +1,7 @@
-// The notes of the scale, and their shapes. The song is in C major, so there are no sharps or
-// flats.
+// The notes of the scale, and their shapes.
 
-// A pitch counts steps of the scale, from C0 to B8.
+// A pitch counts letters, from C0 to B8. Like a place on a staff, it takes its sharp or flat from
+// the key.
 pub type Pitch = Int where 0 <= it <= highest
 
 pub const highest = 62
@@ -14,7 +14,7 @@ pub table Syllable | shape: Str {
   mi               | "◆"
 }
 
-// Four syllables cover the seven notes, so all but mi come twice in an octave.
+// This is C major. Four syllables cover its seven notes, so all but mi come twice in an octave.
 pub table Letter | syllable: Syllable | semitones: Int {
   c              | :fa                | 0
   d              | :sol               | 2
@@ -45,4 +45,23 @@ pub fn from_name(word: Str) -> Pitch? {
   [first, digit] = word.bytes else return none
   named = try Letter.from_name("{Char(first.lower_ascii())}")
   of(named, try Octave.of(try digit.to_digit(10)))
+}
+
+pub table Accidental | sign: Str | semitones: Int {
+  flat               | "b"       | -1
+  natural            | ""        | 0
+  sharp              | "#"       | 1
+}
+
+// A pitch with its sharp or flat, as people read and write it.
+pub data Tone { pitch: Pitch, accidental: Accidental = :natural }
+
+// How high it sounds, in semitones above C0.
+pub fn Tone.sound(self) -> Int {
+  12 * (@pitch / octave) + letter(@pitch).semitones + @accidental.semitones
+}
+
+// Middle C is "C4", and the semitone above it is "C#4" or "Db4".
+pub fn Tone.name(self) -> Text {
+  "{letter(@pitch).name.upper_ascii()}{@accidental.sign}{@pitch / octave}"
 }
