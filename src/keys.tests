@@ -17,6 +17,11 @@ expect spelled_scale("B major") == "B3 C#4 D#4 E4 F#4 G#4 A#4 B4"
 expect spelled_scale("bb MINOR") == "Bb3 C4 Db4 Eb4 F4 Gb4 Ab4 Bb4"
 expect from_name(each("", "G", "H major", "F# major", "Db minor", "G major 7")) is none
 
+expect c_major.interval(pitch.of(:g, 4), pitch.of(:c, 3)) == 7
+expect c_major.interval(pitch.of(:g, 3), pitch.of(:c, 4)) == 5
+expect c_major.interval(pitch.of(:b, 3), pitch.of(:f, 4)) == 6
+expect named("G major").interval(pitch.of(:b, 3), pitch.of(:f, 4)) == 7
+
 test "every scale begins on the note that names it, and has its mode's steps and syllables" {
   key = each(all())
   tones = scale(key).map(sung => key.tone(sung))

@@ -4,6 +4,7 @@ import server/scenarios {
   checkpoint, close, power_loss, send_sigterm, set_disk_fault, start, wait, write_bytes,
   write_bytes_until,
 }
+import ./keys
 import ./pitch
 import ./score
 import ./taste
@@ -466,7 +467,7 @@ test "the room's preference is the average of those who are present and have sta
 fn count_open_chords(beats: [Text]) -> Int {
   beats.count(line => {
     sounding = line.words().filter_map(pitch.from_name)
-    not sounding.any(one => sounding.any(other => taste.is_third(one, other)))
+    not sounding.any(one => sounding.any(other => taste.is_third(keys.c_major, one, other)))
   })
 }
 

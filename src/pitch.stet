@@ -33,11 +33,6 @@ pub fn letter(pitch: Pitch) -> Letter { Letter.all[pitch % octave] }
 
 pub fn syllable(pitch: Pitch) -> Syllable { letter(pitch).syllable }
 
-// The distance from one pitch to the other in semitones, without any whole octaves.
-pub fn interval(one: Pitch, other: Pitch) -> Int {
-  (letter(max(one, other)).semitones - letter(min(one, other)).semitones).floor_mod(12)
-}
-
 // Middle C is "C4".
 pub fn name(pitch: Pitch) -> Text { "{letter(pitch).name.upper_ascii()}{pitch / octave}" }
 

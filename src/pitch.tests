@@ -12,7 +12,3 @@ test "every pitch is read back from its name" {
 expect name(of(:b, 3) + 1) == "C4"
 expect from_name("g2") == of(:g, 2)
 expect from_name(each("", "c", "h4", "c9", "c44", "4c", "é")) is none
-
-expect interval(of(:g, 4), of(:c, 3)) == 7
-expect interval(of(:g, 3), of(:c, 4)) == 5
-expect interval(of(:b, 3), of(:f, 4)) == 6

@@ -4,6 +4,7 @@ import shared_state { SharedState, Table, Tx }
 import ./commands { Request }
 import ./company { Company, Name }
 import ./display
+import ./keys
 import ./notation { Mark }
 import ./outboxes { Outboxes }
 import ./refusal { Refusal }
@@ -160,7 +161,7 @@ pub fn Room.sing_beat(edit self, edit tx: Tx) {
   claim every section: Section {
     is_occupied = any visitor in @company.visitors { visitor.seat == section }
     if old @song.is_on_last_beat() and (is_occupied or old @song.is_called) {
-      stand_ins.keeps_supplied(old @song.draft, @song.verse.chords, section)
+      stand_ins.keeps_supplied(old @song.draft, @song.verse.chords, keys.c_major, section)
     }
   }
 

@@ -1,8 +1,8 @@
 // The four sections, and the music that they sing. Music is a list of beats, each with a note for
 // every section, so one part can't be longer than another.
-import ./pitch { Pitch }
+import ./pitch { Pitch, Tone }
 
-// The range is the one that the section's stand-in keeps to.
+// The range is the one that the section's stand-in keeps to. Its ends are naturals in every key.
 pub table Section | lowest: Pitch   | highest: Pitch {
   treble          | pitch.of(:d, 4) | pitch.of(:g, 5)
   alto            | pitch.of(:g, 3) | pitch.of(:c, 5)
@@ -11,6 +11,12 @@ pub table Section | lowest: Pitch   | highest: Pitch {
 }
 
 pub fn Section.middle(self) -> Pitch { (@lowest + @highest) / 2 }
+
+// A range goes by sound, so a key that flattens its lowest letter or sharpens its highest puts that
+// one outside it.
+pub fn Section.has_in_range(self, tone: Tone) -> Bool {
+  Tone { pitch: @lowest }.sound() <= tone.sound() <= Tone { pitch: @highest }.sound()
+}
 
 // One value for each section.
 pub data Parts<T> { treble: T, alto: T, tenor: T, bass: T }

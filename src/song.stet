@@ -1,5 +1,6 @@
 // The song as it circles: the verse that's being sung, and the draft of the next one. Edits go into
 // the draft, and only the turn of a verse makes music of it.
+import ./keys
 import ./pitch { Pitch }
 import ./refusal { Refusal }
 import ./score { Chord, Note, Parts, Section, Sketch }
@@ -21,7 +22,7 @@ pub type Song {
   pub readonly is_called: Bool = false,  // whether the draft is a saved page that's yet to be sung
 }
   claim 0 <= @beat < @verse.chords.size and @draft.size > 0
-  claim stand_ins.is_within_ranges(@verse.chords)
+  claim stand_ins.is_within_ranges(@verse.chords, keys.c_major)
 
   // Nothing changes a verse until its last beat has been sung.
   claim every method {
@@ -79,7 +80,7 @@ pub spec fn is_draft_of(draft: [Sketch], chords: [Chord]) -> Bool {
 pub fn Song.new() -> Song {
   draft = score.opening_tune()
   if draft.is_empty() { panic("the opening tune has notes") }
-  chords = stand_ins.harmonize(draft, score.parts_by(_ => false), taste.customary, 1)
+  chords = stand_ins.harmonize(draft, keys.c_major, score.parts_by(_ => false), taste.customary, 1)
   Song { verse: Verse { number: 1, chords }, draft: chords.map(score.sketch_of) }
 }
 
@@ -181,7 +182,7 @@ pub fn Song.advance(edit self, occupied: Parts<Bool>, liked: Taste) {
   // Stand-ins change nothing in an occupied section, or in a page that's been called.
   claim every section: Section {
     if old @is_on_last_beat() and (occupied.at(section) or old @is_called) {
-      stand_ins.keeps_supplied(old @draft, @verse.chords, section)
+      stand_ins.keeps_supplied(old @draft, @verse.chords, keys.c_major, section)
     }
   }
 
@@ -192,7 +193,7 @@ pub fn Song.advance(edit self, occupied: Parts<Bool>, liked: Taste) {
 
   number = @verse.number + 1
   held = score.parts_by(section => @is_called or occupied.at(section))
-  chords = stand_ins.harmonize(@draft, held, liked, seed: number)
+  chords = stand_ins.harmonize(@draft, keys.c_major, held, liked, seed: number)
   @draft = chords.map(score.sketch_of)
   @verse = Verse { number, chords }
   @beat = 0

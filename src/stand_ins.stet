@@ -3,6 +3,7 @@
 // They work as the shape-note composers did, adding one whole part at a time. Each finds its best
 // line against what the others are singing, and then they go round again to listen to each other.
 import random
+import ./keys { Key }
 import ./pitch { Pitch }
 import ./score { Chord, Note, Parts, Section, Sketch }
 import ./taste { Taste }
@@ -19,21 +20,16 @@ const straying_cost = 4  // for each step away from the contour
 // This is for each other part that makes the same move, so that the parts don't sound like one.
 const lockstep_cost = 9
 
-// A stand-in picks a note by its position in the section's range. Every range has the same size.
-type Rung = Int where 0 <= it < rung_count
+// Every range spans this many letters.
+const range_size = 11
 
-const rung_count = 11
-const rungs: List<Rung> = [0, 1, 2, 3, 4, 5, 6, 7, 8, 9, 10]
+claim every section: Section { section.lowest + range_size - 1 == section.highest }
 
-claim every section: Section { section.lowest + rung_count - 1 == section.highest }
-
-fn note_on(section: Section, rung: Rung) -> Note { :supplied(section.lowest + rung) }
-
-// No stand-in's note is outside its section's range.
-pub spec fn is_within_ranges(chords: [Chord]) -> Bool {
+// No stand-in's note sounds outside its section's range.
+pub spec fn is_within_ranges(chords: [Chord], key: Key) -> Bool {
   every chord in chords {
     every section: Section {
-      if chord.at(section) is :supplied(sung) { section.lowest <= sung <= section.highest }
+      if chord.at(section) is :supplied(sung) { section.has_in_range(key.tone(sung)) }
     }
   }
 }
@@ -53,10 +49,9 @@ pub spec fn keeps_writing(draft: [Sketch], chords: [Chord]) -> Bool {
 
 // Every stand-in's note that `draft` has in this section is in `chords`, on the same beat. The
 // exception is one that's out of range, which only a page saved under other ranges could bring.
-pub spec fn keeps_supplied(draft: [Sketch], chords: [Chord], section: Section) -> Bool {
+pub spec fn keeps_supplied(draft: [Sketch], chords: [Chord], key: Key, section: Section) -> Bool {
   chords.size == draft.size and every beat in 0..draft.size {
-    if draft[beat].at(section) is some(:supplied(sung))
-        and section.lowest <= sung <= section.highest {
+    if draft[beat].at(section) is some(:supplied(sung)) and section.has_in_range(key.tone(sung)) {
       chords[beat].at(section) == :supplied(sung)
     }
   }
@@ -64,56 +59,84 @@ pub spec fn keeps_supplied(draft: [Sketch], chords: [Chord], section: Section) -
 
 // Completes a draft. In a section that's `held`, earlier stand-in notes stay too, and only the gaps
 // are filled. The same seed gives the same music.
-pub fn harmonize(draft: [Sketch], held: Parts<Bool>, liked: Taste, seed: Int) -> List<Chord> {
-  claim is_within_ranges(result)
+pub fn harmonize(
+  draft: [Sketch],
+  key: Key,
+  held: Parts<Bool>,
+  liked: Taste,
+  seed: Int,
+) -> List<Chord> {
+  claim is_within_ranges(result, key)
   claim keeps_writing(draft, result)
   claim every section: Section {
-    if held.at(section) { keeps_supplied(draft, result, section) }
+    if held.at(section) { keeps_supplied(draft, result, key, section) }
   }
 
-  lines = compose(draft, held, liked, seed)
+  allowed = draft.map(sketch => allowed_notes(sketch, key, held))
+  picks = compose(allowed, key, liked, seed)
   List.filled_by(draft.size, beat => score.parts_by(section => {
-    settled_note(draft[beat], section, held) else note_on(section, lines.at(section)[beat])
+    allowed[beat].at(section)[picks.at(section)[beat]]
   }))
 }
 
+// Returns the notes that each section may sing on one beat. The search only picks among these, so
+// no cost can make it break a rule.
+fn allowed_notes(sketch: Sketch, key: Key, held: Parts<Bool>) -> Parts<List<Note>> {
+  score.parts_by(section => {
+    if settled_note(sketch, key, section, held) is some(note) { return [note] }
+    range_of(key, section).map(sung => Note.supplied(sung))
+  })
+}
+
+fn range_of(key: Key, section: Section) -> List<Pitch> {
+  letters: List<Pitch> = List.filled_by(range_size, rung => section.lowest + rung)
+  letters.filter(sung => section.has_in_range(key.tone(sung)))
+}
+
 // Returns the note that the stand-in has to leave alone, if there is one.
-fn settled_note(sketch: Sketch, section: Section, held: Parts<Bool>) -> Note? {
+fn settled_note(sketch: Sketch, key: Key, section: Section, held: Parts<Bool>) -> Note? {
   note = try sketch.at(section)
   match note {
     :written(_) | :rest => note
-    :supplied(sung) if held.at(section) and section.lowest <= sung <= section.highest => note
+    :supplied(sung) if held.at(section) and section.has_in_range(key.tone(sung)) => note
     :supplied(_) => none
   }
 }
 
 // ## The search
 
-// What a stand-in would sing by picking a rung on some beat, and what that costs. On a settled
-// beat, every rung gives the settled note.
+// A note that a section may sing on some beat, and what that costs.
 data Choice { sung: Pitch?, cost: Int }
 
-// One stand-in's view of a beat: a choice for each rung, and how far the others move to get there.
+// One stand-in's view of a beat: its choices, and how far the others move to get there.
 data Options { choices: List<Choice>, other_moves: List<Int> }
 
-fn compose(draft: [Sketch], held: Parts<Bool>, liked: Taste, seed: Int) -> Parts<List<Rung>> {
-  settled = draft.map(sketch => score.parts_by(section => settled_note(sketch, section, held)))
-  var sounding = settled.map(sketch => score.parts_by(section => (try sketch.at(section)).pitch()))
-  var lines = score.parts_by(_ => List<Rung>())
+// Returns each section's line, as a position among the notes that are allowed on each beat.
+fn compose(allowed: [Parts<List<Note>>], key: Key, liked: Taste, seed: Int) -> Parts<List<Int>> {
+  var sounding = allowed.map(notes => score.parts_by(section => {
+    if notes.at(section) is [only] { only.pitch() } else { none }
+  }))
+
+  var lines = score.parts_by(_ => List<Int>())
   for _ in 0..rounds {
     for section in order_of_entry {
-      leanings = leanings_of(section, draft.size, seed)
-      beats = List.filled_by(draft.size, beat => {
-        choices = rungs.map(rung => match settled[beat].at(section) {
-          some(note) => Choice { sung: note.pitch(), cost: 0 }
-          none => choose(sounding[beat], section, rung, leanings[beat][rung], liked)
+      leanings = leanings_of(key, section, allowed.size, seed)
+      beats = List.filled_by(allowed.size, beat => {
+        choices = allowed[beat].at(section).map(note => {
+          :supplied(sung) = note else return Choice { sung: note.pitch(), cost: 0 }
+          var chord = copy sounding[beat]
+          chord.at(section) = sung
+          Choice {
+            sung,
+            cost: leanings[beat][sung - section.lowest] + liked.chord_cost(key, chord),
+          }
         })
 
         Options { choices, other_moves: other_moves(sounding, section, beat) }
       })
 
-      line = cheapest_line(beats, liked)
-      for beat, rung in line { sounding[beat].at(section) = beats[beat].choices[rung].sung }
+      line = cheapest_line(beats, key, liked)
+      for beat, pick in line { sounding[beat].at(section) = beats[beat].choices[pick].sung }
       lines.at(section) = line
     }
   }
@@ -121,33 +144,20 @@ fn compose(draft: [Sketch], held: Parts<Bool>, liked: Taste, seed: Int) -> Parts
   lines
 }
 
-// Returns what each rung costs a stand-in on each beat, whatever the others sing.
-fn leanings_of(section: Section, beats: Size, seed: Int) -> List<List<Int>> {
+// Returns what each letter of its range costs a stand-in on each beat, whatever the others sing.
+fn leanings_of(key: Key, section: Section, beats: Size, seed: Int) -> List<List<Int>> {
   var whims = random.stream(seed, Int(section))
-  turns = List.filled_by(beats / beats_per_turn + 2, _ => whims.below(rung_count))
+  turns = List.filled_by(beats / beats_per_turn + 2, _ => whims.below(range_size))
   List.filled_by(beats, beat => {
     from = turns[beat / beats_per_turn]
     to = turns[beat / beats_per_turn + 1]
     contour = from + (to - from) * (beat % beats_per_turn) / beats_per_turn
     is_cadence = beat == 0 or beat == beats - 1
-    rungs.map(rung => {
-      cadence = if is_cadence { taste.cadence_cost(section, section.lowest + rung) } else { 0 }
+    List.filled_by(range_size, rung => {
+      cadence = if is_cadence { taste.cadence_cost(key, section, section.lowest + rung) } else { 0 }
       cadence + straying_cost * (rung - contour).abs() + whims.below(max_whim)
     })
   })
-}
-
-fn choose(
-  others: Parts<Pitch?>,
-  section: Section,
-  rung: Rung,
-  leaning: Int,
-  liked: Taste,
-) -> Choice {
-  sung: Pitch = section.lowest + rung
-  var sounding = others
-  sounding.at(section) = sung
-  Choice { sung, cost: leaning + liked.chord_cost(sounding) }
 }
 
 fn other_moves(sounding: [Parts<Pitch?>], section: Section, beat: Size) -> List<Int> {
@@ -157,35 +167,35 @@ fn other_moves(sounding: [Parts<Pitch?>], section: Section, beat: Size) -> List<
   })
 }
 
-// Returns a rung for each beat, so that the notes and the moves between them cost the least in all.
-fn cheapest_line(take beats: List<Options>, liked: Taste) -> List<Rung> {
+// Picks a choice for each beat, so that the notes and the moves between them cost the least in all.
+fn cheapest_line(take beats: List<Options>, key: Key, liked: Taste) -> List<Int> {
   // Working back from the end, add to each choice the least that the rest of the line can cost.
   for beat in reverse 1..beats.size {
-    for rung in rungs {
-      from = beats[beat - 1].choices[rung].sung
-      onward = beats[beat].cost(from, beats[beat].cheapest_rung(from, liked), liked)
-      beats[beat - 1].choices[rung].cost += onward
+    for pick in 0..beats[beat - 1].choices.size {
+      from = beats[beat - 1].choices[pick].sung
+      next = beats[beat].choices[beats[beat].cheapest(from, key, liked)]
+      onward = beats[beat].cost(from, next, key, liked)
+      beats[beat - 1].choices[pick].cost += onward
     }
   }
 
-  var line = List<Rung>(), from: Pitch? = none
+  var line = List<Int>(), from: Pitch? = none
   for options in beats {
-    rung = options.cheapest_rung(from, liked)
-    line.push(rung)
-    from = options.choices[rung].sung
+    pick = options.cheapest(from, key, liked)
+    line.push(pick)
+    from = options.choices[pick].sung
   }
 
   line
 }
 
-fn Options.cheapest_rung(self, from: Pitch?, liked: Taste) -> Rung {
-  rungs.min_by(rung => @cost(from, rung, liked)) else panic("a range has notes")
+fn Options.cheapest(self, from: Pitch?, key: Key, liked: Taste) -> Int {
+  @choices.find_min_by(choice => @cost(from, choice, key, liked)) else panic("some note is allowed")
 }
 
-fn Options.cost(self, from: Pitch?, rung: Rung, liked: Taste) -> Int {
-  choice = @choices[rung]
+fn Options.cost(self, from: Pitch?, choice: Choice, key: Key, liked: Taste) -> Int {
   start = from else return choice.cost
   end = choice.sung else return choice.cost
   in_lockstep = @other_moves.count(move => move == end - start)
-  choice.cost + liked.move_cost(start, end) + lockstep_cost * in_lockstep
+  choice.cost + liked.move_cost(key, start, end) + lockstep_cost * in_lockstep
 }

@@ -9,15 +9,19 @@ fn any_pair(chord: Chord, is_found: fn(Pitch, Pitch) -> Bool) -> Bool {
   sounding.any(one => sounding.any(other => is_found(one, other)))
 }
 
-// Ten verses of the opening tune, one after another.
-fn sing(liked: Taste) -> List<Chord> {
-  List
-    .filled_by(10, seed => harmonize(score.opening_tune(), nobody, liked, seed))
-    .flat_map(verse => verse)
+// Ten verses of the opening tune, one after another. It's moved to begin on the key note.
+fn sing(liked: Taste, key: Key = keys.c_major) -> List<Chord> {
+  letters = key.signature.height - if key.mode is :minor { 2 } else { 0 }
+  draft = score.opening_tune().map(sketch => {
+    some(:written(sung)) = sketch.tenor else panic("the tenor has the tune")
+    Parts { ..sketch, tenor: Note.written(sung + letters) }
+  })
+
+  List.filled_by(10, seed => harmonize(draft, key, nobody, liked, seed)).flat_map(verse => verse)
 }
 
-fn count_open_chords(chords: [Chord]) -> Int {
-  chords.count(chord => not any_pair(chord, taste.is_third))
+fn count_open_chords(chords: [Chord], key: Key) -> Int {
+  chords.count(chord => not any_pair(chord, (one, other) => taste.is_third(key, one, other)))
 }
 
 fn count_leaps(chords: [Chord]) -> Int {
@@ -28,21 +32,24 @@ fn count_leaps(chords: [Chord]) -> Int {
 }
 
 test "the more the room likes open chords, the more it gets" {
-  counts = [0, 5, 10].map(open => count_open_chords(sing(Taste { open, steps: 7 })))
+  key = each(keys.all())
+  counts = [0, 5, 10].map(open => count_open_chords(sing(Taste { open, steps: 7 }, key), key))
   expect counts[0] < 16 and counts[0] < counts[1] < counts[2] and counts[2] > 144
 }
 
 test "the more the room likes steps, the fewer leaps it gets" {
-  counts = [0, 5, 10].map(steps => count_leaps(sing(Taste { open: 5, steps })))
+  key = each(keys.all())
+  counts = [0, 5, 10].map(steps => count_leaps(sing(Taste { open: 5, steps }, key)))
   expect counts[0] > 2 * counts[2] and counts[0] > counts[1] > counts[2]
 }
 
-test "verses differ, but each begins and ends with C in the bass" {
-  verses = sing(taste.customary).chunks(16).list()
+test "verses differ, but each begins and ends with the key note in the bass" {
+  key = each(keys.all())
+  verses = sing(taste.customary, key).chunks(16).list()
   expect verses.count(verse => verse == verses[0]) < 3
   for verse in verses {
     bass = part(verse, :bass)
-    expect pitch.letter(bass[0]) is :c and pitch.letter(bass[15]) is :c
+    expect key.degree(bass[0]) is :key_note and key.degree(bass[15]) is :key_note
   }
 }
 
@@ -55,12 +62,14 @@ test "the stand-ins seldom move in lockstep with the tune" {
 }
 
 test "a tune that's made up from nothing covers some ground" {
-  chords = harmonize(List.filled(16, score.blank), nobody, taste.customary, each(0..10))
+  chords =
+    harmonize(List.filled(16, score.blank), keys.c_major, nobody, taste.customary, each(0..10))
   expect Set.of(part(chords, :tenor)).size >= 5
 }
 
 test "stand-ins never clash with a lone tune, however wild" (
   tune: [Pitch],
+  key: Key,
   section: Section,
   liked: Taste,
   seed: Int,
@@ -71,19 +80,38 @@ test "stand-ins never clash with a lone tune, however wild" (
     none
   }))
 
-  chords = harmonize(draft, nobody, liked, seed)
+  chords = harmonize(draft, key, nobody, liked, seed)
   expect part(chords, section) == tune
-  expect not chords.any(chord => any_pair(chord, taste.is_clash))
+  expect not chords.any(chord => any_pair(chord, (one, other) => taste.is_clash(key, one, other)))
 }
 
 test "a held section keeps its notes while the others move" {
-  first = harmonize(score.opening_tune(), nobody, Taste { open: 10, steps: 10 }, 1)
+  first = harmonize(score.opening_tune(), keys.c_major, nobody, Taste { open: 10, steps: 10 }, 1)
   draft = first.map(score.sketch_of)
-  second = harmonize(draft, Parts { ..nobody, alto: true }, Taste { open: 0, steps: 0 }, 2)
+  second =
+    harmonize(draft, keys.c_major, Parts { ..nobody, alto: true }, Taste { open: 0, steps: 0 }, 2)
   expect part(second, :alto) == part(first, :alto)
   expect part(second, :treble) != part(first, :treble)
 }
 
-test "any draft can be completed" (draft: [Sketch], held: Parts<Bool>, liked: Taste, seed: Int) {
-  expect harmonize(draft, held, liked, seed).size == draft.size
+test "any draft can be completed" (
+  draft: [Sketch],
+  key: Key,
+  held: Parts<Bool>,
+  liked: Taste,
+  seed: Int,
+) {
+  expect harmonize(draft, key, held, liked, seed).size == draft.size
 }
+
+fn ranges_in(name: Str) -> List<Text> {
+  key = keys.named(name)
+  Section.all.map(section => {
+    tones = range_of(key, section).map(sung => key.tone(sung).name())
+    "{tones[0]}-{tones[tones.size - 1]}"
+  })
+}
+
+expect ranges_in("C major") == ["D4-G5", "G3-C5", "D3-G4", "G2-C4"]
+expect ranges_in("A major") == ["D4-F#5", "G#3-B4", "D3-F#4", "G#2-B3"]
+expect ranges_in("Db major") == ["Eb4-Gb5", "Ab3-C5", "Eb3-Gb4", "Ab2-C4"]

@@ -1,4 +1,5 @@
 // How stand-ins judge what they might sing. Each judgment is a cost, and lower is better.
+import ./keys { Key }
 import ./pitch { Pitch }
 import ./score { Parts, Section }
 
@@ -23,29 +24,31 @@ pub fn consensus(stated: [Liking]) -> Liking? {
 // This outweighs all the other costs of a note, so a stand-in never clashes if it has a choice.
 const clash_cost = 10_000
 
-pub fn is_clash(one: Pitch, other: Pitch) -> Bool {
-  pitch.interval(one, other) is 1 | 2 | 6 | 10 | 11
+pub fn is_clash(key: Key, one: Pitch, other: Pitch) -> Bool {
+  key.interval(one, other) is 1 | 2 | 6 | 10 | 11
 }
 
 // A sixth counts too, since it's a third turned over.
-pub fn is_third(one: Pitch, other: Pitch) -> Bool { pitch.interval(one, other) is 3 | 4 | 8 | 9 }
+pub fn is_third(key: Key, one: Pitch, other: Pitch) -> Bool {
+  key.interval(one, other) is 3 | 4 | 8 | 9
+}
 
 // A section that's silent has none.
-pub fn Taste.chord_cost(self, sounding: Parts<Pitch?>) -> Int {
+pub fn Taste.chord_cost(self, key: Key, sounding: Parts<Pitch?>) -> Int {
   var cost = 0, has_third = false, is_one_note = true
   for index, upper_section in Section.all {
     upper = sounding.at(upper_section) else continue
     for lower_section in Section.all[index + 1..] {
       lower = sounding.at(lower_section) else continue
-      if is_clash(upper, lower) { cost += clash_cost }
-      if is_third(upper, lower) { has_third = true }
-      if pitch.interval(upper, lower) != 0 { is_one_note = false }
+      if is_clash(key, upper, lower) { cost += clash_cost }
+      if is_third(key, upper, lower) { has_third = true }
+      if key.interval(upper, lower) != 0 { is_one_note = false }
       if upper == lower { cost += 4 }
 
       // The upper parts cross freely in this music, but the bass holds the chord up.
       if lower_section is :bass {
         if upper < lower { cost += 40 }
-        if pitch.interval(upper, lower) == 5 { cost += 12 }
+        if key.interval(upper, lower) == 5 { cost += 12 }
       }
     }
   }
@@ -54,9 +57,9 @@ pub fn Taste.chord_cost(self, sounding: Parts<Pitch?>) -> Int {
   cost + 6 * if has_third { @open } else { strongest - @open }
 }
 
-pub fn Taste.move_cost(self, from: Pitch, to: Pitch) -> Int {
+pub fn Taste.move_cost(self, key: Key, from: Pitch, to: Pitch) -> Int {
   distance = (to - from).abs()
-  is_awkward = distance > pitch.octave or (distance > 1 and is_clash(from, to))
+  is_awkward = distance > pitch.octave or (distance > 1 and is_clash(key, from, to))
   if is_awkward { return 60 + 8 * distance }
   match distance {
     0 => 10  // A part that stays on one note is dull to sing.
@@ -65,11 +68,11 @@ pub fn Taste.move_cost(self, from: Pitch, to: Pitch) -> Int {
   }
 }
 
-// A verse begins and ends at home, on a chord of C with C in the bass.
-pub fn cadence_cost(section: Section, sung: Pitch) -> Int {
-  match pitch.letter(sung) {
-    :c => 0
-    :e | :g => if section is :bass { 60 } else { 0 }
-    :d | :f | :a | :b => 80
+// A verse begins and ends at home, on the key's own chord with the key note in the bass.
+pub fn cadence_cost(key: Key, section: Section, sung: Pitch) -> Int {
+  match key.degree(sung) {
+    :key_note => 0
+    :third | :fifth => if section is :bass { 60 } else { 0 }
+    :second | :fourth | :sixth | :seventh => 80
   }
 }

@@ -1,3 +1,5 @@
+import ./keys { c_major }
+
 fn note(name: Str) -> Pitch { pitch.from_name(name) else panic("not a note") }
 
 fn chord(names: Str) -> Parts<Pitch?> {
@@ -10,20 +12,24 @@ test "a liking for open chords decides between a bare fifth and a triad" {
   triad = chord("G4 E4 C4 C3")
   open = Taste { open: 10, steps: 5 }
   full = Taste { open: 0, steps: 5 }
-  expect open.chord_cost(bare) < open.chord_cost(triad)
-  expect full.chord_cost(triad) < full.chord_cost(bare)
+  expect open.chord_cost(c_major, bare) < open.chord_cost(c_major, triad)
+  expect full.chord_cost(c_major, triad) < full.chord_cost(c_major, bare)
 }
 
 test "a liking for steps decides between a step and a leap" {
   smooth = Taste { open: 5, steps: 10 }
   bold = Taste { open: 5, steps: 0 }
-  expect smooth.move_cost(note("C4"), note("D4")) < smooth.move_cost(note("C4"), note("E4"))
-  expect bold.move_cost(note("C4"), note("G4")) < bold.move_cost(note("C4"), note("D4"))
+  expect smooth.move_cost(c_major, note("C4"), note("D4"))
+    < smooth.move_cost(c_major, note("C4"), note("E4"))
+  expect bold.move_cost(c_major, note("C4"), note("G4"))
+    < bold.move_cost(c_major, note("C4"), note("D4"))
 }
 
 test "no taste prefers a clash, or a leap of a tritone" (taste: Taste) {
-  expect taste.chord_cost(chord("C3 C3 - C4")) < taste.chord_cost(chord("G4 D4 C4 -"))
-  expect taste.move_cost(note("F4"), note("C5")) < taste.move_cost(note("F4"), note("B4"))
+  expect taste.chord_cost(c_major, chord("C3 C3 - C4"))
+    < taste.chord_cost(c_major, chord("G4 D4 C4 -"))
+  expect taste.move_cost(c_major, note("F4"), note("C5"))
+    < taste.move_cost(c_major, note("F4"), note("B4"))
 }
 
 expect consensus([]) is none
