@@ -3,7 +3,7 @@
 // They work as the shape-note composers did, adding one whole part at a time. Each finds its best
 // line against what the others are singing, and then they go round again to listen to each other.
 import random
-import ./keys { Key }
+import ./keys { Degree, Key, Mode }
 import ./pitch { Pitch }
 import ./score { Chord, Note, Parts, Section, Sketch }
 import ./taste { Taste }
@@ -57,6 +57,36 @@ pub spec fn keeps_supplied(draft: [Sketch], chords: [Chord], key: Key, section: 
   }
 }
 
+// The stand-in chooses this note, since there's none there that it has to leave alone.
+spec fn is_chosen(sketch: Sketch, key: Key, held: Parts<Bool>, section: Section) -> Bool {
+  match sketch.at(section) {
+    some(:written(_)) | some(:rest) => false
+    some(:supplied(sung)) => not (held.at(section) and section.has_in_range(key.tone(sung)))
+    none => true
+  }
+}
+
+// If every note that had to be left alone on the last beat is in the key's chord, so is every note
+// that was chosen. The bass's is then the key note, and in a minor key none is the third.
+pub spec fn ends_at_home(draft: [Sketch], chords: [Chord], key: Key, held: Parts<Bool>) -> Bool {
+  sketch = draft.last() else return true
+  chord = chords.last() else return false
+  is_led_away = any section: Section {
+    not is_chosen(sketch, key, held, section)
+      and sketch.at(section) is some(:written(sung) | :supplied(sung))
+      and key.degree(sung) is :second | :fourth | :sixth | :seventh
+  }
+
+  is_led_away or every section: Section {
+    if is_chosen(sketch, key, held, section) {
+      chord.at(section) is :supplied(sung)
+        and key.degree(sung) is :key_note | :third | :fifth
+        and (section != :bass or key.degree(sung) == :key_note)
+        and (key.mode != :minor or key.degree(sung) != :third)
+    }
+  }
+}
+
 // Completes a draft. In a section that's `held`, earlier stand-in notes stay too, and only the gaps
 // are filled. The same seed gives the same music.
 pub fn harmonize(
@@ -68,11 +98,15 @@ pub fn harmonize(
 ) -> List<Chord> {
   claim is_within_ranges(result, key)
   claim keeps_writing(draft, result)
+  claim ends_at_home(draft, result, key, held)
   claim every section: Section {
     if held.at(section) { keeps_supplied(draft, result, key, section) }
   }
 
-  allowed = draft.map(sketch => allowed_notes(sketch, key, held))
+  allowed = List.filled_by(draft.size, beat => {
+    allowed_notes(draft[beat], key, held, is_last: beat == draft.size - 1)
+  })
+
   picks = compose(allowed, key, liked, seed)
   List.filled_by(draft.size, beat => score.parts_by(section => {
     allowed[beat].at(section)[picks.at(section)[beat]]
@@ -81,11 +115,29 @@ pub fn harmonize(
 
 // Returns the notes that each section may sing on one beat. The search only picks among these, so
 // no cost can make it break a rule.
-fn allowed_notes(sketch: Sketch, key: Key, held: Parts<Bool>) -> Parts<List<Note>> {
+fn allowed_notes(sketch: Sketch, key: Key, held: Parts<Bool>, is_last: Bool) -> Parts<List<Note>> {
+  settled = score.parts_by(section => settled_note(sketch, key, section, held))
+  is_home = is_last and Section.all.all(section => fits_home_chord(key, settled.at(section)))
   score.parts_by(section => {
-    if settled_note(sketch, key, section, held) is some(note) { return [note] }
-    range_of(key, section).map(sung => Note.supplied(sung))
+    if settled.at(section) is some(note) { return [note] }
+    range_of(key, section)
+      .filter(sung => not is_home or may_end_on(key.degree(sung), section, key.mode))
+      .map(sung => Note.supplied(sung))
   })
+}
+
+fn fits_home_chord(key: Key, note: Note?) -> Bool {
+  sung = note?.pitch() else return true
+  key.degree(sung) is :key_note | :third | :fifth
+}
+
+// Singers tell the key by the bass's last note, and leave the third out of a last minor chord.
+table may_end_on(degree: Degree, section: Section, mode: Mode) -> Bool {
+  :key_note | _     | _      => true
+  _         | :bass | _      => false
+  :fifth    | _     | _      => true
+  :third    | _     | :major => true
+  _         | _     | _      => false
 }
 
 fn range_of(key: Key, section: Section) -> List<Pitch> {

@@ -115,3 +115,39 @@ fn ranges_in(name: Str) -> List<Text> {
 expect ranges_in("C major") == ["D4-G5", "G3-C5", "D3-G4", "G2-C4"]
 expect ranges_in("A major") == ["D4-F#5", "G#3-B4", "D3-F#4", "G#2-B3"]
 expect ranges_in("Db major") == ["Eb4-Gb5", "Ab3-C5", "Eb3-Gb4", "Ab2-C4"]
+
+// Semitones above the note that names the key, which is found by its name alone.
+fn above_key_note(key: Key, sung: Pitch) -> Int {
+  tones = pitch.Letter.all.map(letter => key.tone(pitch.of(letter, 0)))
+  home =
+    tones.first_where(tone => tone.name() == "{key.name().cut(' ').0}0") else panic("no key note")
+  (key.tone(sung).sound() - home.sound()).floor_mod(12)
+}
+
+test "however a verse gets there, it ends at home unless a note that's left alone is outside it" (
+  before: [Sketch; 2],
+  last: Sketch,
+  key: Key,
+  held: Parts<Bool>,
+  liked: Taste,
+  seed: Int,
+) {
+  ending = harmonize([before[0], before[1], last], key, held, liked, seed)[2]
+  kept = Section.all.filter(section => settled_note(last, key, section, held) is not none)
+  home_chord = [0, if key.mode is :major { 4 } else { 3 }, 7]
+  kept_notes = kept.filter_map(section => ending.at(section).pitch())
+  if kept_notes.any(sung => not home_chord.has(above_key_note(key, sung))) { return }
+
+  for section in Section.all.filter(section => not kept.has(section)) {
+    above = above_key_note(key, part([ending], section)[0])
+    expect above == 0 or (section != :bass and (above == 7 or (above == 4 and key.mode is :major)))
+  }
+}
+
+test "a tune that ends away from home gets a chord that suits it" {
+  key = each(keys.all())
+  sung = pitch.of(each(pitch.Letter.all), 4)
+  draft = [score.blank, Parts { ..score.blank, tenor: Note.written(sung) }]
+  ending = harmonize(draft, key, nobody, taste.customary, 1)[1]
+  expect not any_pair(ending, (one, other) => taste.is_clash(key, one, other))
+}
