@@ -1,5 +1,6 @@
 // Turns the music and the room into lines of text. The music fits in 80 columns.
 import ./company { Company, Name }
+import ./keys { Key }
 import ./pitch { Pitch }
 import ./score { Note, Section, Sketch }
 import ./song { Verse }
@@ -13,17 +14,17 @@ const beat_column_width = 12
 const score_column_width = 9
 
 // A person's notes are in capitals.
-fn note_text(note: Note?) -> Text {
+fn note_text(note: Note?, key: Key) -> Text {
   match note {
-    some(:supplied(sung)) => shaped(sung, pitch.syllable(sung).name)
-    some(:written(sung)) => shaped(sung, pitch.syllable(sung).name.upper_ascii())
+    some(:supplied(sung)) => shaped(sung, key, key.syllable(sung).name)
+    some(:written(sung)) => shaped(sung, key, key.syllable(sung).name.upper_ascii())
     some(:rest) => " -"
     none => " ?"
   }
 }
 
-fn shaped(sung: Pitch, syllable: Str) -> Text {
-  "{pitch.syllable(sung).shape}{syllable.pad_end(3)} {pitch.name(sung)}"
+fn shaped(sung: Pitch, key: Key, syllable: Str) -> Text {
+  "{key.syllable(sung).shape}{syllable.pad_end(3)} {key.tone(sung).name()}"
 }
 
 fn row(label: Str, cells: [Text], width: Size) -> Text {
@@ -41,19 +42,19 @@ pub fn column_names(verse: Verse) -> Text {
 }
 
 pub fn beat_line(verse: Verse, beat: Int) -> Text {
-  notes = Section.all.map(section => note_text(verse.chords[beat].at(section)))
+  notes = Section.all.map(section => note_text(verse.chords[beat].at(section), verse.key))
   row(beat_label(verse, beat), notes, beat_column_width)
 }
 
 // Lays out the four parts one above another, as a tunebook does.
-pub fn full_score(heading: Str, beats: [Sketch]) -> Text {
+pub fn full_score(heading: Str, beats: [Sketch], key: Key) -> Text {
   var lines: List<Text> = [heading]
   for index, chunk in beats.chunks(beats_per_row).list() {
     numbers = List.filled_by(chunk.size, at => " {index * beats_per_row + at + 1}")
     lines.push(row("", numbers, score_column_width))
     for section in Section.all {
       lines.push(
-        row(section.name, chunk.map(beat => note_text(beat.at(section))), score_column_width)
+        row(section.name, chunk.map(beat => note_text(beat.at(section), key)), score_column_width)
       )
     }
   }
@@ -62,11 +63,15 @@ pub fn full_score(heading: Str, beats: [Sketch]) -> Text {
 }
 
 pub fn verse_score(verse: Verse) -> Text {
-  full_score("Verse {verse.number}", verse.chords.map(score.sketch_of))
+  full_score(
+    "Verse {verse.number} in {verse.key.name()}",
+    verse.chords.map(score.sketch_of),
+    verse.key,
+  )
 }
 
-pub fn notes_text(notes: [Note?]) -> Text {
-  notes.map(note => "{note_text(note).trim()}").join("  ")
+pub fn notes_text(notes: [Note?], key: Key) -> Text {
+  notes.map(note => "{note_text(note, key).trim()}").join("  ")
 }
 
 pub fn taste_text(liked: Taste) -> Text {

@@ -253,7 +253,7 @@ test "the tune circles, a beat at a time" {
     since = checkpoint()
     heard = hear_until("ann", "2.16 ")
     expect ((checkpoint().at - since.at) - (beat_length * 16).ms()).abs() < 100
-    expect heard[0].starts_with("~ Verse 2, 16 beats")
+    expect heard[0].starts_with("~ Verse 2, 16 beats in C major")
     expect heard[1] == "        treble      alto        tenor       bass"
     expect sung_by(:tenor, heard[2..6]) == ["◣FA  C4", "◣FA  C4", "◆MI  B3", "■LA  A3"]
     expect sung_by(:tenor, hear_verse("ann", 3)) == sung_by(:tenor, heard[2..])
@@ -264,8 +264,8 @@ test "a hushed visitor is told only of each new verse" {
   with_server(() => {
     enter("ann")
     expect say("ann", "hush") == ["The singing goes on without you. Type listen to hear it."]
-    expect hear_until("ann", "Verse 2") == ["~ Verse 2, 16 beats"]
-    expect say("ann", "show")[0] == "Verse 2"
+    expect hear_until("ann", "Verse 2") == ["~ Verse 2, 16 beats in C major"]
+    expect say("ann", "show")[0] == "Verse 2 in C major"
     _ = say("ann", "listen")
     expect hear_verse("ann", 2).size == 15
   })
@@ -511,11 +511,11 @@ test "the lead goes round the seated singers, and passes at once when the leader
     _ = say("di", "hush")
     expect say("di", "who")[2] == "  bass |      ann       | treble"
     expect hear_until("di", "Verse 5") == [
-      "~ Verse 2, 16 beats, led by ann",
-      "~ Verse 3, 16 beats, led by ann",
-      "~ Verse 4, 16 beats, led by ann",
+      "~ Verse 2, 16 beats in C major, led by ann",
+      "~ Verse 3, 16 beats in C major, led by ann",
+      "~ Verse 4, 16 beats in C major, led by ann",
       "* bo steps into the square to lead.",
-      "~ Verse 5, 16 beats, led by bo",
+      "~ Verse 5, 16 beats in C major, led by bo",
     ]
 
     expect say("bo", "join alto") == ["* bo joins the alto section."]
@@ -523,7 +523,7 @@ test "the lead goes round the seated singers, and passes at once when the leader
     expect receive("di").last() == "* cy steps into the square to lead."
     expect say("cy", "leave").last() == "* ann steps into the square to lead."
     _ = say("ann", "leave")
-    expect hear_until("di", "Verse 6").last() == "~ Verse 6, 16 beats"
+    expect hear_until("di", "Verse 6").last() == "~ Verse 6, 16 beats in C major"
   })
 }
 
@@ -570,7 +570,7 @@ test "the leader saves a verse as it was sung, and it survives a power failure" 
     power_loss()
     start([])
     enter("cy")
-    heading = "Page 1: \"Morning Light\", 16 beats, saved by ann"
+    heading = "Page 1: \"Morning Light\", 16 beats in C major, saved by ann"
     expect say("cy", "book") == ["The songbook has 1 page.", heading]
     expect say("cy", "page 1") == [heading] + favorite[1..]
     expect say("cy", "page 2")[0].starts_with("! The songbook has no such page.")
@@ -632,9 +632,9 @@ test "a songbook that has blank and matching titles still opens, and keeps its p
     sit("ann", "tenor")
     verse = say("ann", "show")
     headings: List<Text> = [
-      "Page 1: \"Caf\u{e9}\", 16 beats, saved by ann",
-      "Page 2: \"CAF\u{c9}\", 16 beats, saved by ann",
-      "Page 3: \"\u{a0}\", 16 beats, saved by ann",
+      "Page 1: \"Caf\u{e9}\", 16 beats in C major, saved by ann",
+      "Page 2: \"CAF\u{c9}\", 16 beats in C major, saved by ann",
+      "Page 3: \"\u{a0}\", 16 beats in C major, saved by ann",
     ]
 
     expect say("ann", "book") == ["The songbook has 3 pages."] + headings
@@ -678,7 +678,7 @@ test "each page is read, listed and called by its own number" {
     second = say("ann", "show")
     for line in ["save 1 Long", "save 2 Short", "clear", "beats 8"] { _ = say("ann", line) }
 
-    heading = "Page 2: \"Short\", 4 beats, saved by ann"
+    heading = "Page 2: \"Short\", 4 beats in C major, saved by ann"
     expect say("ann", "page 1")[1..] == first[1..]
     expect say("ann", "page 2") == [heading] + second[1..]
     expect say("ann", "book 2") == ["The songbook has 2 pages.", heading]
@@ -798,5 +798,35 @@ test "one address can't save without end" {
     }
 
     expect say("ann", "save 1 Again") == ["! That's a lot of saving. Try again in a while."]
+  })
+}
+
+// ## Keys
+
+// The last release that had no keys saved the opening verse here.
+const keyless_songbook = embed "keyless_songbook/"
+
+// This is how that release showed the page.
+const morning_light = """
+           1        2        3        4        5        6        7        8
+  treble  ◣fa  C5  ■la  E5  ◆mi  B4  ●sol D5  ◆mi  B4  ◣fa  C5  ◆mi  B4  ■la  A4
+  alto    ●sol G3  ◣fa  C4  ■la  E4  ■la  A4  ◆mi  B4  ◣fa  C5  ◆mi  B4  ■la  A4
+  tenor   ◣FA  C4  ◣FA  C4  ◆MI  B3  ■LA  A3  ●SOL G3  ◣FA  C4  ●SOL D4  ■LA  E4
+  bass    ◣fa  C3  ■la  A2  ◆mi  B2  ●sol D3  ●sol D3  ◣fa  F3  ●sol G3  ■la  A3
+           9        10       11       12       13       14       15       16
+  treble  ◆mi  B4  ■la  A4  ◣fa  C5  ●sol D5  ◣fa  C5  ■la  A4  ◆mi  B4  ●sol G4
+  alto    ◆mi  B4  ■la  A4  ●sol G4  ●sol D4  ■la  A3  ■la  A3  ◆mi  B3  ◣fa  C4
+  tenor   ●SOL G4  ■LA  E4  ◣FA  C4  ●SOL D4  ◣FA  F4  ■LA  E4  ●SOL D4  ◣FA  C4
+  bass    ●sol G3  ■la  A3  ●sol G3  ●sol G3  ■la  A3  ■la  A3  ●sol D3  ◣fa  C3
+  """
+
+test "a page that was saved before there were keys is in C major" {
+  with_server_on(keyless_songbook, () => {
+    sit("ann", "tenor")
+    expect say("ann", "page 1").join("\n")
+      == "Page 1: \"Morning Light\", 16 beats in C major, saved by ann\n{morning_light}"
+    _ = say("ann", "call 1")
+    expect say("ann", "show next").join("\n")
+      == "The next verse, so far, in C major\n{morning_light}"
   })
 }

@@ -4,7 +4,6 @@ import shared_state { SharedState, Table, Tx }
 import ./commands { Request }
 import ./company { Company, Name }
 import ./display
-import ./keys
 import ./notation { Mark }
 import ./outboxes { Outboxes }
 import ./refusal { Refusal }
@@ -67,6 +66,9 @@ pub type Room {
   // What people wrote is changed only by a request or a call, whose own claims say how.
   claim every method except [answer, write, call_page] { @song.has_same_writing(old @song) }
 
+  // The key lasts until it's changed.
+  claim every method except [call_page] { @song.draft_key == old @song.draft_key }
+
 fn Room.visit_tables(edit self, edit visitor: shared_state.Visitor) {
   @past_verses.visit(edit visitor)
   @outboxes.visit(edit visitor)
@@ -121,6 +123,7 @@ pub fn Room.sing_beat(edit self, edit tx: Tx) {
   claim if old @song.is_on_last_beat() {
     @song.beat == 0
       and @song.verse.number == old @song.verse.number + 1
+      and @song.verse.key == old @song.draft_key
       and stand_ins.keeps_writing(old @song.draft, @song.verse.chords)
   } else {
     @song.beat == old @song.beat + 1
@@ -161,7 +164,7 @@ pub fn Room.sing_beat(edit self, edit tx: Tx) {
   claim every section: Section {
     is_occupied = any visitor in @company.visitors { visitor.seat == section }
     if old @song.is_on_last_beat() and (is_occupied or old @song.is_called) {
-      stand_ins.keeps_supplied(old @song.draft, @song.verse.chords, keys.c_major, section)
+      stand_ins.keeps_supplied(old @song.draft, @song.verse.chords, @song.verse.key, section)
     }
   }
 
@@ -189,7 +192,8 @@ fn Room.verse(self, number: Int) -> Verse {
 
 fn Room.verse_heading(self) -> Text {
   led_by = if @rota.leader() is some(leader) { ", led by {leader}" } else { "" }
-  "~ Verse {@song.verse.number}, {@song.verse.chords.size} beats{led_by}"
+  verse = @song.verse
+  "~ Verse {verse.number}, {verse.chords.size} beats in {verse.key.name()}{led_by}"
 }
 
 fn Room.tell_listeners(edit self, edit tx: Tx, message: Str) {
@@ -232,24 +236,29 @@ pub fn Room.page_to_save(self, name: Name, number: Int, title: Title) -> Page {
     asked is some(verse)
       and verse.number == number
       and result.chords == verse.chords
+      and result.key == verse.key
       and result.title == title
   }
 
   @check_leader(name)
-  Page { title, saved_by: name, chords: @verse(number).chords }
+  sung = @verse(number)
+  Page { title, saved_by: name, chords: sung.chords, key: sung.key }
 }
 
 pub fn Room.call_page(edit self, edit tx: Tx, name: Name, number: Int, page: Page) {
   // The leader can always call a page, and nobody else can.
   claim succeeds == (old @rota.leader() == name)
   claim if succeeds {
-    song.is_draft_of(@song.draft, page.chords) and @song.cut_beats.is_empty() and @song.is_called
+    song.is_draft_of(@song.draft, page.chords)
+      and @song.draft_key == page.key
+      and @song.cut_beats.is_empty()
+      and @song.is_called
   } else {
     @song == old @song
   }
 
   @check_leader(name)
-  @song.call(page.chords)
+  @song.call(page.chords, page.key)
   @outboxes.tell_everyone(
     edit tx,
     "* {name} calls page {number}, \"{page.title}\", for the next verse.",
@@ -346,8 +355,10 @@ pub fn Room.answer(edit self, edit tx: Tx, name: Name, request: Request) {
     :who => @outboxes.tell(edit tx, name, display.seating(@company, @rota.leader()))
     :show => @outboxes.tell(edit tx, name, display.verse_score(@song.verse))
     :show_verse(number) => @outboxes.tell(edit tx, name, display.verse_score(@verse(number)))
-    :show_next =>
-      @outboxes.tell(edit tx, name, display.full_score("The next verse, so far", @song.draft))
+    :show_next => {
+      heading = "The next verse, so far, in {@song.draft_key.name()}"
+      @outboxes.tell(edit tx, name, display.full_score(heading, @song.draft, @song.draft_key))
+    }
     :hush => {
       @company.set_listening(name, false)
       @outboxes.tell(edit tx, name, "The singing goes on without you. Type listen to hear it.")
@@ -402,5 +413,6 @@ fn Room.write(edit self, edit tx: Tx, name: Name, first: Size, marks: [Mark]) {
   notes = notation.resolve(marks, @song.drafted_pitch(section, syllable_at) else section.middle())
   @song.write(section, first, notes)
   place = "the next verse's {section.name}, from beat {first + 1}"
-  @outboxes.tell_everyone(edit tx, "* {name} writes {place}: {display.notes_text(notes)}")
+  shown = display.notes_text(notes, @song.draft_key)
+  @outboxes.tell_everyone(edit tx, "* {name} writes {place}: {shown}")
 }

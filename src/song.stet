@@ -1,6 +1,6 @@
 // The song as it circles: the verse that's being sung, and the draft of the next one. Edits go into
 // the draft, and only the turn of a verse makes music of it.
-import ./keys
+import ./keys { Key }
 import ./pitch { Pitch }
 import ./refusal { Refusal }
 import ./score { Chord, Note, Parts, Section, Sketch }
@@ -12,17 +12,18 @@ pub const max_beats = 64
 
 pub type Length = Int where min_beats <= it <= max_beats
 
-pub data Verse { number: Int, chords: List<Chord> }
+pub data Verse { number: Int, key: Key, chords: List<Chord> }
 
 pub type Song {
   pub readonly verse: Verse,
   pub readonly beat: Int = 0,  // the one that's sounding, counted from 0
+  pub readonly draft_key: Key,
   pub readonly draft: List<Sketch>,
   pub readonly cut_beats: List<Sketch> = [],  // these come back if the draft is lengthened again
   pub readonly is_called: Bool = false,  // whether the draft is a saved page that's yet to be sung
 }
   claim 0 <= @beat < @verse.chords.size and @draft.size > 0
-  claim stand_ins.is_within_ranges(@verse.chords, keys.c_major)
+  claim stand_ins.is_within_ranges(@verse.chords, @verse.key)
 
   // Nothing changes a verse until its last beat has been sung.
   claim every method {
@@ -31,6 +32,9 @@ pub type Song {
 
   // Only a write, a clear or a call changes what people wrote.
   claim every method except [write, clear, call] { @has_same_writing(old self) }
+
+  // The key lasts until it's changed.
+  claim every method except [call] { @draft_key == old @draft_key }
 
   // A page that's been called stays called until a verse begins.
   claim every method except [advance] {
@@ -80,8 +84,13 @@ pub spec fn is_draft_of(draft: [Sketch], chords: [Chord]) -> Bool {
 pub fn Song.new() -> Song {
   draft = score.opening_tune()
   if draft.is_empty() { panic("the opening tune has notes") }
-  chords = stand_ins.harmonize(draft, keys.c_major, score.parts_by(_ => false), taste.customary, 1)
-  Song { verse: Verse { number: 1, chords }, draft: chords.map(score.sketch_of) }
+  key = keys.c_major
+  chords = stand_ins.harmonize(draft, key, score.parts_by(_ => false), taste.customary, 1)
+  Song {
+    verse: Verse { number: 1, key, chords },
+    draft_key: key,
+    draft: chords.map(score.sketch_of),
+  }
 }
 
 pub fn Song.is_on_last_beat(self) -> Bool {
@@ -151,14 +160,15 @@ pub fn Song.resize(edit self, beats: Length) {
 
 // Replaces the draft with a saved verse. The stand-ins sing it once as it was saved, and after that
 // they're free again.
-pub fn Song.call(edit self, chords: [Chord]) {
+pub fn Song.call(edit self, chords: [Chord], key: Key) {
   require not chords.is_empty()
   claim @verse == old @verse and @beat == old @beat
 
   // The draft is the page, and nothing is left of the tune before it.
-  claim is_draft_of(@draft, chords) and @cut_beats.is_empty() and @is_called
+  claim is_draft_of(@draft, chords) and @draft_key == key and @cut_beats.is_empty() and @is_called
 
   @draft = chords.map(score.sketch_of)
+  @draft_key = key
   @cut_beats = []
   @is_called = true
 }
@@ -169,6 +179,7 @@ pub fn Song.advance(edit self, occupied: Parts<Bool>, liked: Taste) {
   claim if old @is_on_last_beat() {
     @beat == 0
       and @verse.number == old @verse.number + 1
+      and @verse.key == old @draft_key
       and stand_ins.keeps_writing(old @draft, @verse.chords)
       and stand_ins.keeps_writing(@draft, @verse.chords)
   } else {
@@ -182,7 +193,7 @@ pub fn Song.advance(edit self, occupied: Parts<Bool>, liked: Taste) {
   // Stand-ins change nothing in an occupied section, or in a page that's been called.
   claim every section: Section {
     if old @is_on_last_beat() and (occupied.at(section) or old @is_called) {
-      stand_ins.keeps_supplied(old @draft, @verse.chords, keys.c_major, section)
+      stand_ins.keeps_supplied(old @draft, @verse.chords, @verse.key, section)
     }
   }
 
@@ -193,9 +204,9 @@ pub fn Song.advance(edit self, occupied: Parts<Bool>, liked: Taste) {
 
   number = @verse.number + 1
   held = score.parts_by(section => @is_called or occupied.at(section))
-  chords = stand_ins.harmonize(@draft, keys.c_major, held, liked, seed: number)
+  chords = stand_ins.harmonize(@draft, @draft_key, held, liked, seed: number)
   @draft = chords.map(score.sketch_of)
-  @verse = Verse { number, chords }
+  @verse = Verse { number, key: @draft_key, chords }
   @beat = 0
   @is_called = false
 }

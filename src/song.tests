@@ -74,14 +74,14 @@ fn saved_page() -> List<Chord> {
 test "lengthening a page that was called brings back nothing of the tune before it" {
   var song = Song()
   song.resize(4)
-  song.call(saved_page())
+  song.call(saved_page(), keys.c_major)
   song.resize(16)
   expect song.draft == saved_page().map(score.sketch_of) + List.filled(8, score.blank)
 }
 
 test "an edit to a page that was called leaves the rest of it to be sung as it was saved" {
   var song = Song(), expected = saved_page()
-  song.call(saved_page())
+  song.call(saved_page(), keys.c_major)
   song.write(:alto, 2, [Note.rest])
   song.finish_verse()
   expected[2].alto = :rest

@@ -3,6 +3,7 @@ import unicode
 import server/saved_state
 import server/store
 import ./company { Name }
+import ./keys { Key }
 import ./refusal { Refusal }
 import ./score { Chord }
 
@@ -41,7 +42,8 @@ spec fn is_same_title(one: Title, other: Title) -> Bool {
   title_key(one) == title_key(other) or turkish_key(one) == turkish_key(other)
 }
 
-pub data Page { title: Title, saved_by: Name, chords: List<Chord> }
+// The default is for pages that were saved before there were keys.
+pub data Page { title: Title, saved_by: Name, chords: List<Chord>, key: Key = keys.c_major }
 
 // These aren't unique, since a songbook that already has matching titles has to open.
 data PageIndexes { title: store.Index<Text>, turkish_title: store.Index<Text> }
@@ -111,7 +113,7 @@ pub fn Songbook.page(self, number: Int) -> Page {
 }
 
 pub fn Page.heading(self, number: Int) -> Text {
-  "Page {number}: \"{@title}\", {@chords.size} beats, saved by {@saved_by}"
+  "Page {number}: \"{@title}\", {@chords.size} beats in {@key.name()}, saved by {@saved_by}"
 }
 
 // Lists some pages from `first` on, or else the newest ones.

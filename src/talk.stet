@@ -161,7 +161,10 @@ fn carry_out(name: Name, source: u64, line: [u8]) -> Next {
     :book(first) => reply(name, database.state().listing(first))
     :page(number) => {
       page = database.state().page(number)
-      reply(name, display.full_score(page.heading(number), page.chords.map(score.sketch_of)))
+      reply(
+        name,
+        display.full_score(page.heading(number), page.chords.map(score.sketch_of), page.key),
+      )
     }
     :call(number) => {
       page = database.state().page(number)

@@ -81,7 +81,7 @@ async def fill_the_room():
 async def read_the_songbook():
     visitor = await Visitor().enter("reader")
     visitor.say("page 1")
-    await visitor.hear(f"Page 1: \"{'é' * 60}\", {BEATS} beats, saved by leader")
+    await visitor.hear(f"Page 1: \"{'é' * 60}\", {BEATS} beats in C major, saved by leader")
 
 
 def run(scene, stop):

@@ -1,0 +1,2 @@
+
+674672520 1767 5 2 1330
