@@ -1,7 +1,7 @@
 // Turns the music and the room into lines of text. The music fits in 80 columns.
 import ./company { Company, Name }
 import ./keys { Key }
-import ./pitch { Pitch }
+import ./pitch { Pitch, Tone }
 import ./score { Note, Section, Sketch }
 import ./song { Verse }
 import ./taste { Taste }
@@ -93,7 +93,7 @@ pub fn seating(present: Company, leader: Name?) -> Text {
   for section in Section.all {
     names = present.names_in(section)
     singers = if names.is_empty() { "a stand-in" } else { names.join(", ") }
-    range = "{pitch.name(section.lowest)}-{pitch.name(section.highest)}"
+    range = [section.lowest, section.highest].map(end => Tone { pitch: end }.name()).join("-")
     lines.push("{section.name.pad_end(label_width)}{range}  {singers}")
   }
 

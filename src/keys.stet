@@ -63,6 +63,8 @@ pub fn Key.tone(self, sung: Pitch) -> Tone {
   Tone { pitch: sung, accidental: @signature.accidental(pitch.letter(sung)) }
 }
 
+pub fn Key.has(self, tone: Tone) -> Bool { @tone(tone.pitch) == tone }
+
 // The letter that the note would have if its tune were moved to C major or A minor.
 fn Key.natural_letter(self, sung: Pitch) -> Letter {
   Letter.all[(sung - @signature.height).floor_mod(pitch.octave)]

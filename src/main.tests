@@ -82,6 +82,12 @@ fn scored_for(section: score.Section, lines: [Text]) -> List<Text> {
   })
 }
 
+// Reads a pitch that has no sharp or flat.
+fn natural_named(word: Str) -> pitch.Pitch? {
+  tone = try pitch.from_name(word)
+  if tone.accidental is :natural { tone.pitch } else { none }
+}
+
 // ## Coming and going
 
 test "visitors see each other come and go, and a name is free again afterward" {
@@ -366,8 +372,7 @@ test "clearing a part empties the beats that are cut off too" {
     tune = sung_by(:tenor, hear_verse("ann", 2))
     expect tune.size == 16 and tune.all(note => is_stand_ins(note))
     expect tune.all(note => {
-      pitch.from_name(note.last_bytes(2)) is some(sung)
-        and pitch.of(:d, 3) <= sung <= pitch.of(:g, 4)
+      natural_named(note.last_bytes(2)) is some(sung) and pitch.of(:d, 3) <= sung <= pitch.of(:g, 4)
     })
   })
 }
@@ -424,6 +429,7 @@ test "a write that's refused says why, and changes nothing" {
     }
 
     expect say("ann", "write 1 fa re")[0].starts_with("! A note is")
+    expect say("ann", "write 1 G4 f#4 BB3") == ["! F#4 isn't in C major."]
     expect say("ann", "write 1 B8 fa+")[0].starts_with("! That goes off the scale")
     expect say("ann", "show next") == before
   })
@@ -466,7 +472,7 @@ test "the room's preference is the average of those who are present and have sta
 // Counts the beats whose only notes are an octave or a fifth apart.
 fn count_open_chords(beats: [Text]) -> Int {
   beats.count(line => {
-    sounding = line.words().filter_map(pitch.from_name)
+    sounding = line.words().filter_map(natural_named)
     not sounding.any(one => sounding.any(other => taste.is_third(keys.c_major, one, other)))
   })
 }
@@ -487,7 +493,7 @@ test "the stand-ins follow the room's preference from the next verse" {
 fn count_leaps(beats: [Text]) -> Int {
   sections: List<score.Section> = [:treble, :alto, :bass]
   sections.sum(section => {
-    line = sung_by(section, beats).filter_map(note => pitch.from_name(note.last_bytes(2)))
+    line = sung_by(section, beats).filter_map(note => natural_named(note.last_bytes(2)))
     List.filled_by(line.size - 1, at => (line[at + 1] - line[at]).abs()).count(move => move > 1)
   })
 }
@@ -540,7 +546,7 @@ test "the leader sets the length of all four parts, from the next verse" {
     _ = say("bo", "write 18 E4")
     expect hear_until("ann", "2.01 ").filter(is_beat).last_items(2)[0].starts_with("1.16 ")
     last_beats = hear_verse("ann", 2, beats: 18).last_items(2)
-    expect last_beats.all(line => line.words().filter_map(pitch.from_name).size == 4)
+    expect last_beats.all(line => line.words().filter_map(natural_named).size == 4)
     expect sung_by(:alto, last_beats)[1] == "■LA  E4"
   })
 }

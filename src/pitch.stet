@@ -31,17 +31,6 @@ pub fn of(letter: Letter, octave_number: Octave) -> Pitch { octave_number * octa
 
 pub fn letter(pitch: Pitch) -> Letter { Letter.all[pitch % octave] }
 
-pub fn syllable(pitch: Pitch) -> Syllable { letter(pitch).syllable }
-
-// Middle C is "C4".
-pub fn name(pitch: Pitch) -> Text { "{letter(pitch).name.upper_ascii()}{pitch / octave}" }
-
-pub fn from_name(word: Str) -> Pitch? {
-  [first, digit] = word.bytes else return none
-  named = try Letter.from_name("{Char(first.lower_ascii())}")
-  of(named, try Octave.of(try digit.to_digit(10)))
-}
-
 pub table Accidental | sign: Str | semitones: Int {
   flat               | "b"       | -1
   natural            | ""        | 0
@@ -59,4 +48,13 @@ pub fn Tone.sound(self) -> Int {
 // Middle C is "C4", and the semitone above it is "C#4" or "Db4".
 pub fn Tone.name(self) -> Text {
   "{letter(@pitch).name.upper_ascii()}{@accidental.sign}{@pitch / octave}"
+}
+
+// The letter may be a capital or not.
+pub fn from_name(word: Str) -> Tone? {
+  [first, .., digit] = word.bytes else return none
+  named = try Letter.from_name("{Char(first.lower_ascii())}")
+  sign = word.bytes[1..word.size - 1]
+  accidental = try Accidental.all.first_where(known => known.sign.bytes == sign)
+  Tone { pitch: of(named, try Octave.of(try digit.to_digit(10))), accidental }
 }

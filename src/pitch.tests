@@ -1,14 +1,11 @@
-test "the scale is sung fa sol la fa sol la mi fa" {
-  middle_c = of(:c, 4)
-  sung = List.filled_by(8, step => syllable(middle_c + step).name)
-  expect sung.join(" ") == "fa sol la fa sol la mi fa"
-}
-
 test "every pitch is read back from its name" {
-  pitch = each(0..=highest)
-  expect from_name(name(pitch)) == pitch
+  tone = Tone { pitch: each(0..=highest), accidental: each(Accidental.all) }
+  expect from_name(tone.name()) == tone
 }
 
-expect name(of(:b, 3) + 1) == "C4"
-expect from_name("g2") == of(:g, 2)
-expect from_name(each("", "c", "h4", "c9", "c44", "4c", "é")) is none
+expect Tone { pitch: of(:b, 3) + 1 }.name() == "C4"
+expect from_name("g2") == Tone { pitch: of(:g, 2) }
+expect from_name("bb3") == Tone { pitch: of(:b, 3), accidental: :flat }
+
+expect from_name(each("", "c", "h4", "c9", "c44", "4c", "é", "bb", "#4", "f##4", "f4#", "cé4"))
+  is none

@@ -1,10 +1,13 @@
 // The reasons that a visitor's line can be refused. A refused line changes nothing.
+import ./keys { Key }
+import ./pitch { Tone }
 
 pub type Refusal =
   | unknown_command
   | name_taken
   | past_the_end(beats: Int)
   | off_the_scale
+  | not_in_key(Tone, Key)
   | not_seated
   | not_leader
   | not_a_note
@@ -22,6 +25,7 @@ pub fn Refusal.explanation(self) -> Text {
     :name_taken => "Someone here has that name. Try another."
     :past_the_end(beats) => "That runs past the end. The next verse has {beats} beats."
     :off_the_scale => "That goes off the scale, which runs from C0 to B8."
+    :not_in_key(tone, key) => "{tone.name()} isn't in {key.name()}."
     :not_seated => "Take a seat first: join treble, alto, tenor or bass."
     :not_leader => "Only the leader can do that. Everyone who is seated gets a turn."
     :not_a_note =>

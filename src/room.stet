@@ -286,7 +286,7 @@ spec fn is_rewritten(
 ) -> Bool {
   differs_only_in(before, after, section, first, first + marks.size)
     and every offset, mark in marks {
-      notation.stands_for(mark, after.draft[first + offset].at(section))
+      notation.stands_for(mark, after.draft[first + offset].at(section), after.draft_key)
     }
 }
 
@@ -339,11 +339,14 @@ pub fn Room.answer(edit self, edit tx: Tx, name: Name, request: Request) {
     else => (old @company).has_listener(name)
   }
 
-  // A seated singer can always clear their part, or write pitches, rests and gaps that fit.
+  // A seated singer can always clear their part, or write rests, gaps and the key's pitches that
+  // fit.
   claim match request {
     :clear => succeeds == @company.is_seated(name)
-    :write(first, marks) if every mark in marks { mark is not :sung(_, _) } =>
-      succeeds == (@company.is_seated(name) and first + marks.size <= @song.draft.size)
+    :write(first, marks) if every mark in marks { mark is not :sung(_, _) } => succeeds
+      == (@company.is_seated(name)
+        and first + marks.size <= @song.draft.size
+        and every mark in marks { not notation.is_out_of_key(mark, @song.draft_key) })
     else => true
   }
 
@@ -410,7 +413,8 @@ fn Room.write(edit self, edit tx: Tx, name: Name, first: Size, marks: [Mark]) {
 
   // The first syllable is placed by the note that it replaces, if there is one.
   syllable_at = first + (marks.find_where(mark => mark is :sung(_, _)) else 0)
-  notes = notation.resolve(marks, @song.drafted_pitch(section, syllable_at) else section.middle())
+  start = @song.drafted_pitch(section, syllable_at) else section.middle()
+  notes = notation.resolve(marks, start, @song.draft_key)
   @song.write(section, first, notes)
   place = "the next verse's {section.name}, from beat {first + 1}"
   shown = display.notes_text(notes, @song.draft_key)

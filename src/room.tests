@@ -1,3 +1,4 @@
+import ./keys
 import ./notation { Direction }
 import ./pitch { Pitch, Syllable }
 import ./score { Chord, Note, Section }
@@ -89,7 +90,8 @@ fn Model.begin(edit self, verse: Verse) {
 }
 
 fn nearest(syllable: Syllable, direction: Direction, guide: Pitch) -> Pitch? {
-  places = List.filled_by(pitch.highest + 1, at => at).filter(at => pitch.syllable(at) == syllable)
+  places =
+    List.filled_by(pitch.highest + 1, at => at).filter(at => keys.c_major.syllable(at) == syllable)
   match direction {
     :nearest => places.min_by(at => ((at - guide).abs(), at))
     :above => places.filter(at => at > guide).min()
@@ -97,7 +99,7 @@ fn nearest(syllable: Syllable, direction: Direction, guide: Pitch) -> Pitch? {
   }
 }
 
-// Returns the notes that a write asks for, or none if one would be off the scale.
+// Returns the notes that a write asks for, or none if one would be off the scale or out of the key.
 fn Model.meaning(self, section: Section, first: Int, marks: [Mark]) -> List<Note?>? {
   var notes = List<Note?>()
   for offset, mark in marks {
@@ -107,7 +109,11 @@ fn Model.meaning(self, section: Section, first: Int, marks: [Mark]) -> List<Note
     guide = note_before else replaced.pitch() else section.middle()
     notes.push(match mark {
       :sung(syllable, direction) => Note.written(try nearest(syllable, direction, guide))
-      :exact(sung) => Note.written(sung)
+      :exact(tone) => if tone.accidental is :natural {
+        Note.written(tone.pitch)
+      } else {
+        return none
+      }
       :rest => Note.rest
       :gap => none
     })

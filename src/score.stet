@@ -60,10 +60,10 @@ pub const blank: Sketch = Parts { treble: none, alto: none, tenor: none, bass: n
 pub fn sketch_of(chord: Chord) -> Sketch { parts_by(section => some(chord.at(section))) }
 
 // The first and last lines of Old Hundred (Genevan Psalter, 1551). The tenor has the tune, as it
-// does in the shape-note books.
+// does in the shape-note books. It's in C major.
 pub fn opening_tune() -> List<Sketch> {
   "C4 C4 B3 A3 G3 C4 D4 E4 G4 E4 C4 D4 F4 E4 D4 C4".words().map(word => {
     sounded = pitch.from_name(word) else panic("the opening tune has only notes")
-    Parts { ..blank, tenor: Note.written(sounded) }
+    Parts { ..blank, tenor: Note.written(sounded.pitch) }
   })
 }

@@ -1,6 +1,9 @@
+import ./keys
+
 test "the opening tune is Old Hundred, in the tenor" {
-  sung =
-    opening_tune().filter_map(beat => (try beat.tenor).pitch()).map(p => pitch.syllable(p).name)
+  sung = opening_tune()
+    .filter_map(beat => (try beat.tenor).pitch())
+    .map(p => keys.c_major.syllable(p).name)
   expect sung.join(" ") == "fa fa mi la sol fa sol la sol la fa sol fa la sol fa"
 }
 

@@ -1,10 +1,10 @@
 import ./keys { c_major }
 
-fn note(name: Str) -> Pitch { pitch.from_name(name) else panic("not a note") }
+fn note(name: Str) -> Pitch { pitch.from_name(name)?.pitch else panic("not a note") }
 
 fn chord(names: Str) -> Parts<Pitch?> {
   words = names.words().list()
-  score.parts_by(section => pitch.from_name(words[Int(section)]))
+  score.parts_by(section => pitch.from_name(words[Int(section)])?.pitch)
 }
 
 test "a liking for open chords decides between a bare fifth and a triad" {
