@@ -1,5 +1,6 @@
 // Reads what a visitor types.
 import ./company { Name }
+import ./keys { Key }
 import ./notation { Mark }
 import ./refusal { Refusal }
 import ./score { Section }
@@ -22,6 +23,7 @@ pub type Request =
   | clear
   | prefer(Quality, Liking)
   | resize(song.Length)
+  | change_key(Key)
 
 pub type Command =
   | room(Request)
@@ -36,7 +38,7 @@ pub const help = """
   write BEAT NOTES     rewrite your part from that beat, as in: write 5 fa sol la
                          fa sol la mi   the nearest one to the note before
                          fa+ fa-        the next one above it, or below
-                         G4             an exact pitch (C4 is middle C)
+                         G4 F#4 Bb3     an exact pitch in the key (C4 is middle C)
                          -  ?           a rest, or a gap for the stand-in to fill
                        your first note is placed by the one that it replaces
   clear                ask the stand-in for a whole new part
@@ -53,6 +55,10 @@ pub const help = """
   save VERSE TITLE     keep this verse or a recent one in the songbook
   call PAGE            sing a page of the songbook next, in place of the draft
   beats N              make all four parts N beats long, from {song.min_beats} to {song.max_beats}
+  key G major          pitch the song in a key of up to five sharps or flats:
+                         major   G  Ab A  Bb B  C  Db D  Eb E  F   (low to high)
+                         minor   E  F  F# G  G# A  Bb B  C  C# D
+                       every note of the draft moves, and keeps its syllable
   """
 
 pub fn parse_name(line: [u8]) -> Name? { Name.of((try line.utf8()).trim().lower_ascii()) }
@@ -103,6 +109,8 @@ fn parse_request(words: [Str]) -> Request {
       if parse_number(word) is some(number) and song.Length.of(number) is some(beats) =>
         :resize(beats)
     ["beats", ..] => fail Refusal.usage("beats 24 (from {song.min_beats} to {song.max_beats})")
+    ["key", ..] if keys.from_name(words[1..].join(" ")) is some(key) => :change_key(key)
+    ["key", ..] => fail Refusal.usage("key G major, or key F# minor (up to five sharps or flats)")
     else => fail Refusal.unknown_command
   }
 }

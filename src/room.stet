@@ -67,7 +67,7 @@ pub type Room {
   claim every method except [answer, write, call_page] { @song.has_same_writing(old @song) }
 
   // The key lasts until it's changed.
-  claim every method except [call_page] { @song.draft_key == old @song.draft_key }
+  claim every method except [answer, call_page] { @song.draft_key == old @song.draft_key }
 
 fn Room.visit_tables(edit self, edit visitor: shared_state.Visitor) {
   @past_verses.visit(edit visitor)
@@ -306,7 +306,7 @@ spec fn differs_only_in(before: Song, after: Song, section: Section, first: Int,
 
 // A refusal leaves the room as it was, since the change that it's in is dropped.
 pub fn Room.answer(edit self, edit tx: Tx, name: Name, request: Request) {
-  // Only these three requests touch the song, and a new length loses nobody's notes.
+  // Only these four requests touch the song, and a new length loses nobody's notes.
   claim match request {
     :write(first, marks) if succeeds => any section: Section {
       @company.has_seated(name, section) and is_rewritten(old @song, @song, section, first, marks)
@@ -317,8 +317,11 @@ pub fn Room.answer(edit self, edit tx: Tx, name: Name, request: Request) {
     :resize(beats) if succeeds => @song.draft.size == beats
       and @song.has_same_writing(old @song)
       and @song.is_called == old @song.is_called
+    :change_key(key) if succeeds => @song.draft_key == key and @song.is_transposed(old @song)
     else => @song == old @song
   }
+
+  claim request is :change_key(_) or @song.draft_key == old @song.draft_key
 
   // Anyone can take a seat or give it up, and nobody can be moved by someone else.
   claim @company.has_moved_only(old @company, name)
@@ -352,6 +355,11 @@ pub fn Room.answer(edit self, edit tx: Tx, name: Name, request: Request) {
 
   // The leader can always change the length, and nobody else can.
   claim if request is :resize(_) { succeeds == (old @rota.leader() == name) }
+
+  // The same goes for the key, so long as people's notes would stay on the scale.
+  claim if request is :change_key(key) {
+    succeeds == (old @rota.leader() == name and (old @song).fits_in(key))
+  }
 
   match request {
     :help => @outboxes.tell(edit tx, name, commands.help)
@@ -396,6 +404,11 @@ pub fn Room.answer(edit self, edit tx: Tx, name: Name, request: Request) {
       @check_leader(name)
       @song.resize(beats)
       @outboxes.tell_everyone(edit tx, "* {name} calls for {beats} beats in the next verse.")
+    }
+    :change_key(key) => {
+      @check_leader(name)
+      @song.change_key(key)
+      @outboxes.tell_everyone(edit tx, "* {name} pitches the next verse in {key.name()}.")
     }
   }
 }

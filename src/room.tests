@@ -1,4 +1,4 @@
-import ./keys
+import ./keys { Key }
 import ./notation { Direction }
 import ./pitch { Pitch, Syllable }
 import ./score { Chord, Note, Section }
@@ -13,9 +13,11 @@ type Phrase = List<Mark> where 1 <= it.size <= 4
 type Event =
   | sit(Person, Section)
   | leave(Person)
-  | write(Person, Beat, Phrase)
+  | write(Person, Beat, Phrase)  // with the sharps and flats that the key has
+  | write_carelessly(Person, Beat, Phrase)
   | clear(Person)
   | resize(Person, Beats)
+  | change_key(Person, Key)
   | save(Person, verses_ago: Beat)
   | call(Person)
   | ask(Person, Request)
@@ -29,7 +31,8 @@ type Model {
   hushed: Set<Person> = Set(),
   line: List<Person> = [],
   verses_led: Int = 0,
-  beats: Int = 16,                             // in the next verse
+  beats: Int = 16,  // in the next verse
+  key: Key = keys.c_major,
   written: Map<(Section, Int), Note> = Map(),  // people's notes and rests
   fixed: Map<(Section, Int), Note> = Map(),    // stand-ins' notes that haven't been written over
   is_called: Bool = false,
@@ -61,9 +64,34 @@ fn Model.put_chords(edit self, chords: [Chord]) {
   }
 }
 
+fn is_in_range(section: Section, sung: Int, key: Key) -> Bool {
+  if sung == section.lowest { return key.tone(sung).accidental is not :flat }
+  if sung == section.highest { return key.tone(sung).accidental is not :sharp }
+  section.lowest < sung < section.highest
+}
+
+// Returns false, and changes nothing, if a person's note would go off the scale.
+fn Model.change_key(edit self, key: Key) -> Bool {
+  letters = key.signature.height - @key.signature.height
+  var moved = Model { ..self, key, fixed: Map() }
+  for spot, note in @written {
+    :written(sung) = note else continue
+    moved.written[spot] = :written(Pitch.of(sung + letters) else return false)
+  }
+
+  for spot, note in @fixed {
+    if note is :supplied(sung) and is_in_range(spot.0, sung + letters, key) {
+      moved.fixed[spot] = :supplied(sung + letters)
+    }
+  }
+
+  self = moved
+  true
+}
+
 // Checks a verse that has just begun, and records it.
 fn Model.begin(edit self, verse: Verse) {
-  expect verse.number == @sung.size + 1 and verse.chords.size == @beats
+  expect verse.number == @sung.size + 1 and verse.chords.size == @beats and verse.key == @key
   for section in Section.all {
     is_held = @is_called or @seats.values().has(section)
     for beat, chord in verse.chords {
@@ -73,7 +101,7 @@ fn Model.begin(edit self, verse: Verse) {
       } else if is_held and @fixed.get((section, beat)) is some(kept) {
         expect note == kept
       } else {
-        expect note is :supplied(sung) and section.lowest <= sung <= section.highest
+        expect note is :supplied(sung) and is_in_range(section, sung, @key)
       }
     }
   }
@@ -89,9 +117,8 @@ fn Model.begin(edit self, verse: Verse) {
   }
 }
 
-fn nearest(syllable: Syllable, direction: Direction, guide: Pitch) -> Pitch? {
-  places =
-    List.filled_by(pitch.highest + 1, at => at).filter(at => keys.c_major.syllable(at) == syllable)
+fn nearest(syllable: Syllable, direction: Direction, guide: Pitch, key: Key) -> Pitch? {
+  places = List.filled_by(pitch.highest + 1, at => at).filter(at => key.syllable(at) == syllable)
   match direction {
     :nearest => places.min_by(at => ((at - guide).abs(), at))
     :above => places.filter(at => at > guide).min()
@@ -108,8 +135,8 @@ fn Model.meaning(self, section: Section, first: Int, marks: [Mark]) -> List<Note
     note_before = notes.filter_map(note => (try note).pitch()).last()
     guide = note_before else replaced.pitch() else section.middle()
     notes.push(match mark {
-      :sung(syllable, direction) => Note.written(try nearest(syllable, direction, guide))
-      :exact(tone) => if tone.accidental is :natural {
+      :sung(syllable, direction) => Note.written(try nearest(syllable, direction, guide, @key))
+      :exact(tone) => if @key.tone(tone.pitch) == tone {
         Note.written(tone.pitch)
       } else {
         return none
@@ -158,6 +185,15 @@ fn act(edit room: Room, edit model: Model, event: Event) {
       model.unseat(person)
     }
     :write(person, first, marks) => {
+      spelled = marks.map(mark => if mark is :exact(tone) {
+        Mark.exact(model.key.tone(tone.pitch))
+      } else {
+        mark
+      })
+
+      act(edit room, edit model, :write_carelessly(person, first, spelled))
+    }
+    :write_carelessly(person, first, marks) => {
       fits = model.seats.has(person) and first + marks.size <= model.beats
       notes = if fits { model.meaning(model.seats[person], first, marks) } else { none }
       expect room.accepts(person, :write(first, marks)) == (notes is not none)
@@ -172,6 +208,10 @@ fn act(edit room: Room, edit model: Model, event: Event) {
       expect room.accepts(person, :resize(beats)) == model.leads(person)
       if model.leads(person) { model.beats = beats }
     }
+    :change_key(person, key) => {
+      is_allowed = model.leads(person) and model.change_key(key)
+      expect room.accepts(person, :change_key(key)) == is_allowed
+    }
     :save(person, verses_ago) => {
       number = model.sung.size - verses_ago
       page = room.page_to_save(person.name, number, "Hope") catch _ {
@@ -180,6 +220,7 @@ fn act(edit room: Room, edit model: Model, event: Event) {
       }
 
       expect model.leads(person) and page.chords == model.sung[number - 1].chords
+      expect page.key == model.sung[number - 1].key
       model.page = page
     }
     :call(person) => {
@@ -193,6 +234,7 @@ fn act(edit room: Room, edit model: Model, event: Event) {
       model = Model {
         ..model,
         beats: page.chords.size,
+        key: page.key,
         written: Map(),
         fixed: Map(),
         is_called: true,
@@ -200,7 +242,8 @@ fn act(edit room: Room, edit model: Model, event: Event) {
 
       model.put_chords(page.chords)
     }
-    :ask(_, :join(_) | :leave | :write(_, _) | :clear | :resize(_)) => {}  // These have their own.
+    // These have their own.
+    :ask(_, :join(_) | :leave | :write(_, _) | :clear | :resize(_) | :change_key(_)) => {}
     :ask(person, request) => {
       _ = room.accepts(person, request)
       if request is :hush { model.hushed.add(person) }
@@ -261,8 +304,14 @@ test "whatever people do, each verse has all that they wrote before it began" (e
 test "a phrase lands where it's meant to, whatever it's written over" (
   earlier: Phrase,
   later: Phrase,
+  key: Key,
 ) {
-  check_against_model([:write(:ann, 0, earlier), :write(:ann, 0, later), :write(:bo, 2, later)])
+  check_against_model([
+    :change_key(:ann, key),
+    :write(:ann, 0, earlier),
+    :write(:ann, 0, later),
+    :write(:bo, 2, later),
+  ])
 }
 
 // Few of them clear a part while it has notes that are cut off, either.
@@ -274,6 +323,15 @@ test "a clear empties one whole part, whatever was written and cut off" (
   written: List<Event> = [:resize(:ann, 8), :write(:ann, 4, phrase), :write(:bo, 4, phrase)]
   cleared: List<Event> = [:resize(:ann, beats), :clear(each(Person.ann, Person.bo))]
   check_against_model(written + cleared + later)
+}
+
+test "notes follow the key through any changes, in a called page and while they're cut off" (
+  phrase: Phrase,
+  changes: [Key; 3],
+  between: Event,
+) {
+  written: List<Event> = [:call(:ann), :resize(:ann, 8), :write(:bo, 3, phrase), :resize(:ann, 4)]
+  check_against_model(written + changes.flat_map(key => [Event.change_key(:ann, key), between]))
 }
 
 test "someone who asks for many scores, and reads them, still hears the beats" {
@@ -365,7 +423,7 @@ test "notes are under their sections' names in any verse, whenever someone start
   expect check_columns(room.outboxes.collect("ann").text) >= 16
 }
 
-type Verb = write | save | show | book | page | call | beats | prefer | join
+type Verb = write | save | show | book | page | call | beats | prefer | join | key
 
 test "any line is understood or refused, without a panic" (
   verb: Verb,

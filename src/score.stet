@@ -21,7 +21,7 @@ pub fn Section.has_in_range(self, tone: Tone) -> Bool {
 // One value for each section.
 pub data Parts<T> { treble: T, alto: T, tenor: T, bass: T }
 
-pub fn parts_by<T: Owned>(value_for: fn(Section) -> T) -> Parts<T> {
+pub fn parts_by<T: Owned, E>(value_for: fn(Section) -> T fails E) -> Parts<T> {
   Parts {
     treble: value_for(:treble),
     alto: value_for(:alto),

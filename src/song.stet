@@ -30,11 +30,11 @@ pub type Song {
     @verse == old @verse or (old @is_on_last_beat() and @beat == 0)
   }
 
-  // Only a write, a clear or a call changes what people wrote.
-  claim every method except [write, clear, call] { @has_same_writing(old self) }
+  // Only a write, a clear, a call or a new key changes what people wrote.
+  claim every method except [write, clear, call, change_key] { @has_same_writing(old self) }
 
   // The key lasts until it's changed.
-  claim every method except [call] { @draft_key == old @draft_key }
+  claim every method except [call, change_key] { @draft_key == old @draft_key }
 
   // A page that's been called stays called until a verse begins.
   claim every method except [advance] {
@@ -72,6 +72,45 @@ pub spec fn Song.has_cleared(self, before: Song, section: Section) -> Bool {
         now[beat].at(part) == if part == section { none } else { was[beat].at(part) }
       }
     }
+}
+
+// Every note, even one that's cut off, has moved from the old key to the new on its own beat.
+pub spec fn Song.is_transposed(self, before: Song) -> Bool {
+  are_moved(before.draft, @draft, before.draft_key, @draft_key)
+    and are_moved(before.cut_beats, @cut_beats, before.draft_key, @draft_key)
+    and @is_called == before.is_called
+}
+
+spec fn are_moved(was: [Sketch], now: [Sketch], from: Key, to: Key) -> Bool {
+  now.size == was.size and every beat in 0..now.size {
+    every section: Section {
+      is_moved(was[beat].at(section), now[beat].at(section), section, from, to)
+    }
+  }
+}
+
+spec fn is_moved(was: Note?, now: Note?, section: Section, from: Key, to: Key) -> Bool {
+  letters = to.signature.height - from.signature.height
+  match was {
+    some(:written(sung)) => now is some(:written(moved))
+      and moved == sung + letters
+      and to.syllable(moved) == from.syllable(sung)
+    some(:supplied(sung))
+      if Pitch.of(sung + letters) is some(moved) and section.has_in_range(to.tone(moved)) =>
+        now == Note.supplied(moved) and to.syllable(moved) == from.syllable(sung)
+    some(:supplied(_)) | none => now is none
+    some(:rest) => now == Note.rest
+  }
+}
+
+// In that key, every note that a person wrote would still be from C0 to B8.
+pub spec fn Song.fits_in(self, key: Key) -> Bool {
+  letters = key.signature.height - @draft_key.signature.height
+  every sketch in @draft + @cut_beats {
+    every section: Section {
+      if sketch.at(section) is some(:written(sung)) { 0 <= sung + letters <= pitch.highest }
+    }
+  }
 }
 
 // The draft has exactly the notes of `chords`, with no gaps.
@@ -156,6 +195,37 @@ pub fn Song.resize(edit self, beats: Length) {
   @draft.extend(@cut_beats)
   @draft.grow_to(beats, score.blank)
   @cut_beats = @draft.split_off(beats)
+}
+
+// Moves the whole draft to another key, including the beats that are cut off.
+pub fn Song.change_key(edit self, key: Key) {
+  claim @verse == old @verse and @beat == old @beat
+  claim succeeds == (old self).fits_in(key)
+  claim if succeeds { @draft_key == key and @is_transposed(old self) } else { self == old self }
+
+  draft = transpose(@draft, @draft_key, key)
+  @cut_beats = transpose(@cut_beats, @draft_key, key)
+  @draft = draft
+  @draft_key = key
+}
+
+fn transpose(sketches: [Sketch], from: Key, to: Key) -> List<Sketch> {
+  letters = to.signature.height - from.signature.height
+  sketches.map(
+    sketch => score.parts_by(section => move_note(try sketch.at(section), section, letters, to))
+  )
+}
+
+// Returns none, which is a gap, for a stand-in's note that would leave its range.
+fn move_note(note: Note, section: Section, letters: Int, key: Key) -> Note? {
+  match note {
+    :written(sung) => Note.written(Pitch.of(sung + letters) else fail Refusal.off_the_scale)
+    :supplied(sung) => {
+      moved = try Pitch.of(sung + letters)
+      if section.has_in_range(key.tone(moved)) { Note.supplied(moved) } else { none }
+    }
+    :rest => note
+  }
 }
 
 // Replaces the draft with a saved verse. The stand-ins sing it once as it was saved, and after that

@@ -87,3 +87,30 @@ test "an edit to a page that was called leaves the rest of it to be sung as it w
   expected[2].alto = :rest
   expect song.verse.chords == expected
 }
+
+test "going back to the first key gives people's pitches back" (changes: [Key]) {
+  var song = Song()
+  song.resize(4)
+  for key in changes { song.change_key(key) }
+  song.change_key(keys.c_major)
+  song.resize(16)
+  expect song.draft.map(sketch => sketch.tenor) == score.opening_tune().map(sketch => sketch.tenor)
+}
+
+test "a key that would take a person's note off either end of the scale changes nothing" {
+  (sung, name) = each((0, "B major"), (pitch.highest, "Db major"))
+  var song = Song()
+  song.write(:bass, each(3, 15), [Note.written(sung)])
+  song.resize(4)
+  before = song
+  expect song.change_key(keys.named(name)) fails :off_the_scale
+  expect song == before
+}
+
+test "a sharp alone can take a stand-in's note out of its range" {
+  top = Note.supplied(Section.treble.highest)
+  var song = Song()
+  song.call([Parts { ..score.parts_by(_ => Note.rest), treble: top }], keys.named("Ab major"))
+  song.change_key(keys.named("A major"))
+  expect song.draft[0].treble is none
+}
