@@ -66,6 +66,8 @@ pub fn resolve(marks: [Mark], start: Pitch, key: Key) -> List<Note?> {
 
 // Of two that are equally near, this takes the lower.
 fn place(syllable: Syllable, direction: Direction, previous: Pitch, key: Key) -> Pitch? {
+  claim if result is some(found) { key.syllable(found) == syllable }
+
   for distance in 0..=pitch.octave {
     offsets: List<Int> = match direction {
       :nearest => [-distance, distance]

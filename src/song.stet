@@ -103,6 +103,25 @@ spec fn is_moved(was: Note?, now: Note?, section: Section, from: Key, to: Key) -
   }
 }
 
+// People's notes are as they were, on the same beats and syllables, apart from the key's height.
+spec fn Song.has_same_tune(self, first: Song) -> Bool {
+  every beat: Int {
+    every section: Section {
+      was = first.writing_at(beat, section)
+      is_moved(was, @writing_at(beat, section), section, first.draft_key, @draft_key)
+    }
+  }
+}
+
+// However often the key changes, people's notes keep their beats and syllables, and going back to
+// the first key gives their pitches back exactly. This is the step from one change to the next.
+pub proof fn changes_of_key_keep_the_tune(first: Song, before: Song, after: Song) {
+  require before == first or before.has_same_tune(first)
+  require after.is_transposed(before)
+  claim after.has_same_tune(first)
+  claim if after.draft_key == first.draft_key { after.has_same_writing(first) }
+}
+
 // In that key, every note that a person wrote would still be from C0 to B8.
 pub spec fn Song.fits_in(self, key: Key) -> Bool {
   letters = key.signature.height - @draft_key.signature.height
@@ -265,6 +284,11 @@ pub fn Song.advance(edit self, occupied: Parts<Bool>, liked: Taste) {
     if old @is_on_last_beat() and (occupied.at(section) or old @is_called) {
       stand_ins.keeps_supplied(old @draft, @verse.chords, @verse.key, section)
     }
+  }
+
+  claim if old @is_on_last_beat() {
+    left_alone = score.parts_by(section => old @is_called or occupied.at(section))
+    stand_ins.ends_at_home(old @draft, @verse.chords, @verse.key, left_alone)
   }
 
   if not @is_on_last_beat() {

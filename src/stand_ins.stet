@@ -66,25 +66,32 @@ spec fn is_chosen(sketch: Sketch, key: Key, held: Parts<Bool>, section: Section)
   }
 }
 
-// If every note that had to be left alone on the last beat is in the key's chord, so is every note
-// that was chosen. The bass's is then the key note, and in a minor key none is the third.
+// If every note that has to be left alone on this beat is in the key's chord, so is one that's
+// chosen. The bass's is then the key note, and in a minor key none is the third.
+spec fn is_fit_ending(
+  note: Note,
+  sketch: Sketch,
+  key: Key,
+  held: Parts<Bool>,
+  section: Section,
+) -> Bool {
+  is_led_away = any other: Section {
+    not is_chosen(sketch, key, held, other)
+      and sketch.at(other) is some(:written(kept) | :supplied(kept))
+      and key.degree(kept) is :second | :fourth | :sixth | :seventh
+  }
+
+  if is_led_away or not is_chosen(sketch, key, held, section) { return true }
+  note is :supplied(sung)
+    and key.degree(sung) is :key_note | :third | :fifth
+    and (section != :bass or key.degree(sung) == :key_note)
+    and (key.mode != :minor or key.degree(sung) != :third)
+}
+
 pub spec fn ends_at_home(draft: [Sketch], chords: [Chord], key: Key, held: Parts<Bool>) -> Bool {
   sketch = draft.last() else return true
   chord = chords.last() else return false
-  is_led_away = any section: Section {
-    not is_chosen(sketch, key, held, section)
-      and sketch.at(section) is some(:written(sung) | :supplied(sung))
-      and key.degree(sung) is :second | :fourth | :sixth | :seventh
-  }
-
-  is_led_away or every section: Section {
-    if is_chosen(sketch, key, held, section) {
-      chord.at(section) is :supplied(sung)
-        and key.degree(sung) is :key_note | :third | :fifth
-        and (section != :bass or key.degree(sung) == :key_note)
-        and (key.mode != :minor or key.degree(sung) != :third)
-    }
-  }
+  every section: Section { is_fit_ending(chord.at(section), sketch, key, held, section) }
 }
 
 // Completes a draft. In a section that's `held`, earlier stand-in notes stay too, and only the gaps
@@ -103,9 +110,9 @@ pub fn harmonize(
     if held.at(section) { keeps_supplied(draft, result, key, section) }
   }
 
-  allowed = List.filled_by(draft.size, beat => {
-    allowed_notes(draft[beat], key, held, is_last: beat == draft.size - 1)
-  })
+  allowed = List.filled_by(draft.size, beat => score.parts_by(section => {
+    allowed_notes(draft[beat], key, section, held, is_last: beat == draft.size - 1)
+  }))
 
   picks = compose(allowed, key, liked, seed)
   List.filled_by(draft.size, beat => score.parts_by(section => {
@@ -113,17 +120,36 @@ pub fn harmonize(
   }))
 }
 
-// Returns the notes that each section may sing on one beat. The search only picks among these, so
-// no cost can make it break a rule.
-fn allowed_notes(sketch: Sketch, key: Key, held: Parts<Bool>, is_last: Bool) -> Parts<List<Note>> {
-  settled = score.parts_by(section => settled_note(sketch, key, section, held))
-  is_home = is_last and Section.all.all(section => fits_home_chord(key, settled.at(section)))
-  score.parts_by(section => {
-    if settled.at(section) is some(note) { return [note] }
-    range_of(key, section)
-      .filter(sung => not is_home or may_end_on(key.degree(sung), section, key.mode))
-      .map(sung => Note.supplied(sung))
-  })
+// Returns the notes that a section may sing on one beat. The search only picks among these, so no
+// cost can make it break a rule.
+fn allowed_notes(
+  sketch: Sketch,
+  key: Key,
+  section: Section,
+  held: Parts<Bool>,
+  is_last: Bool,
+) -> List<Note> {
+  claim every note in result {
+    if is_chosen(sketch, key, held, section) {
+      note is :supplied(sung) and section.has_in_range(key.tone(sung))
+    } else {
+      sketch.at(section) == note
+    }
+  }
+
+  claim if is_last {
+    every note in result { is_fit_ending(note, sketch, key, held, section) }
+  }
+
+  // The rules never leave a section with nothing to sing, which would stop the song.
+  claim not result.is_empty()
+
+  if settled_note(sketch, key, section, held) is some(note) { return [note] }
+  is_home = is_last
+    and Section.all.all(other => fits_home_chord(key, settled_note(sketch, key, other, held)))
+  range_of(key, section)
+    .filter(sung => not is_home or may_end_on(key.degree(sung), section, key.mode))
+    .map(sung => Note.supplied(sung))
 }
 
 fn fits_home_chord(key: Key, note: Note?) -> Bool {
@@ -141,7 +167,14 @@ table may_end_on(degree: Degree, section: Section, mode: Mode) -> Bool {
 }
 
 fn range_of(key: Key, section: Section) -> List<Pitch> {
+  claim every sung in result { section.has_in_range(key.tone(sung)) }
+  claim any sung in result { key.degree(sung) is :key_note }
+
   letters: List<Pitch> = List.filled_by(range_size, rung => section.lowest + rung)
+  spec home = key.signature.height + if key.mode is :major { 0 } else { 5 }
+  spec above_lowest = 1 + (home - section.lowest - 1).floor_mod(pitch.octave)
+  prove key.degree(letters[above_lowest]) is :key_note
+  prove section.has_in_range(key.tone(letters[above_lowest]))
   letters.filter(sung => section.has_in_range(key.tone(sung)))
 }
 
