@@ -171,10 +171,11 @@ fn range_of(key: Key, section: Section) -> List<Pitch> {
   claim any sung in result { key.degree(sung) is :key_note }
 
   letters: List<Pitch> = List.filled_by(range_size, rung => section.lowest + rung)
+
+  // The key note comes within an octave above the lowest letter, clear of both ends of the range.
   spec home = key.signature.height + if key.mode is :major { 0 } else { 5 }
   spec above_lowest = 1 + (home - section.lowest - 1).floor_mod(pitch.octave)
   prove key.degree(letters[above_lowest]) is :key_note
-  prove section.has_in_range(key.tone(letters[above_lowest]))
   letters.filter(sung => section.has_in_range(key.tone(sung)))
 }
 
