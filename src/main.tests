@@ -143,8 +143,8 @@ test "a visitor may listen in silence, and doesn't hold up a shutdown" {
 
 // All of a scene's clients have one address, so test/flood.py does the flood from many.
 
-// No line makes a longer announcement than this one, which needs a verse of 64 beats.
-fn longest_writes(count: Size) -> Text { "write 1{" G4".repeat(64)}\n".repeat(count) }
+// No line makes a longer announcement than this one, which needs a verse of 64 beats in G major.
+fn longest_writes(count: Size) -> Text { "write 1{" F#4".repeat(64)}\n".repeat(count) }
 
 test "a flood is slowed down, and none of it is lost" {
   with_server(() => {
@@ -197,7 +197,7 @@ test "visitors who are waiting to be heard still hear everything, in the same or
   with_server(() => {
     names = List.filled_by(30, index => "v{index}")
     for name in names { sit(name, "alto") }
-    _ = say("v0", "beats 64")
+    for line in ["beats 64", "key G major"] { _ = say("v0", line) }
     _ = tasks.map(names, name => hear_until(name, "2.01 "))
 
     heard = tasks.map(names, name => {
@@ -221,7 +221,7 @@ test "visitors who are waiting to be heard still hear everything, in the same or
 test "a visitor who stops reading is cut off with no gap before it, and delays nobody" {
   with_server(() => {
     sit("ann", "tenor")
-    _ = say("ann", "beats 64")
+    lead(["beats 64", "key G major"])
     enter("bo")
     _ = tasks.map(["ann", "bo"], name => hear_until(name, "1.02 "))
 
@@ -709,7 +709,7 @@ test "a leader whose save waits for the disk isn't cut off by a flood" {
   with_server(() => {
     sit("ann", "tenor")
     sit("bo", "alto")
-    _ = say("ann", "beats 64")
+    lead(["beats 64", "key G major"])
     _ = tasks.map(["ann", "bo"], name => hear_until(name, "1.02 "))
     set_disk_fault(:slow(3s))
 

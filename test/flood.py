@@ -10,7 +10,7 @@ import sys
 
 PROGRAM, PORT = os.environ["PROGRAM"], int(os.environ["PORT"])
 FLOODERS, LINES, BEATS = 200, 2, 64
-LONGEST_WRITE = "write 1" + " G4" * BEATS  # no line makes a longer announcement
+LONGEST_WRITE = "write 1" + " F#4" * BEATS  # no line makes a longer announcement
 
 
 class Visitor:
@@ -42,7 +42,7 @@ class Visitor:
 
 async def flood():
     leader = await Visitor().enter("leader", "127.0.0.1")
-    leader.say(f"beats {BEATS}")
+    leader.say(f"key G major\nbeats {BEATS}")
     await leader.hear(f", {BEATS} beats")
     flooders = await asyncio.gather(
         *(Visitor().enter(f"v{i}", f"127.0.0.{i + 2}") for i in range(FLOODERS))

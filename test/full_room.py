@@ -12,8 +12,9 @@ RANGES = {"treble": ("D4", "G5"), "alto": ("G3", "C5"), "tenor": ("D3", "G4"), "
 SECTIONS = list(RANGES)
 
 
-def height(note):
-    return int(note[1]) * 7 + "CDEFGAB".index(note[0])
+def sound(note):
+    sign = {"": 0, "#": 1, "b": -1}[note[1:-1]]
+    return int(note[-1]) * 12 + "C D EF G A B".index(note[0]) + sign
 
 
 class Visitor:
@@ -51,7 +52,9 @@ async def fill_the_room():
         leader.say(line)
     await leader.hear(f"calls for {BEATS} beats")
     await leader.hear(f", {BEATS} beats")
-    number = re.findall(rf"Verse (\d+), {BEATS} beats", leader.heard)[0]
+    leader.say("key Db major\nkey F# minor")
+    await leader.hear(f", {BEATS} beats in F# minor")
+    number = re.findall(rf"Verse (\d+), {BEATS} beats in F# minor", leader.heard)[0]
     leader.say(f"save {number} {'é' * 60}")
     await leader.hear("on page 1 of the songbook")
 
@@ -60,7 +63,7 @@ async def fill_the_room():
     assert await reader.read() == b"! The room is full. Try again later.\n"
 
     for visitor in others:
-        visitor.say("join alto\nwrite 1 G4 fa- " + "sol+ fa- " * (BEATS // 2 - 1))
+        visitor.say("join alto\nwrite 1 G#4 fa- " + "sol+ fa- " * (BEATS // 2 - 1))
     for visitor in others:
         await leader.hear(f"* {visitor.name} writes")
 
@@ -71,17 +74,18 @@ async def fill_the_room():
 
     assert len(leader.verse(number)) == BEATS
     for line in leader.verse(number):
-        notes = re.findall(r"([a-zA-Z]+) +([A-G]\d)", line)
+        notes = re.findall(r"([a-zA-Z]+) +([A-G][#b]?\d)", line)
         for section, (syllable, note) in zip(SECTIONS, notes, strict=True):
+            assert note[:-1] in "F# G# A B C# D E".split(), line
             lowest, highest = RANGES[section]
-            assert syllable.isupper() or height(lowest) <= height(note) <= height(highest), line
+            assert syllable.isupper() or sound(lowest) <= sound(note) <= sound(highest), line
             assert syllable.isupper() or section != "alto", line
 
 
 async def read_the_songbook():
     visitor = await Visitor().enter("reader")
     visitor.say("page 1")
-    await visitor.hear(f"Page 1: \"{'é' * 60}\", {BEATS} beats in C major, saved by leader")
+    await visitor.hear(f"Page 1: \"{'é' * 60}\", {BEATS} beats in F# minor, saved by leader")
 
 
 def run(scene, stop):
