@@ -42,6 +42,7 @@
 - Nobody can take a page out, so a full songbook stays full.
 - Only the songbook survives a restart. The song starts again from the opening tune, in C major.
 - Each note of a beat begins under its section's name. From verse 10,000, the names and the notes both move a column to the right for each extra digit.
+- A score's notes fit in 80 columns in every key. A page's heading stays on one line, so a long title takes it past that.
 - A hushed visitor still hears of each new verse and of what people do.
 - The room holds 256 visitors, and the songbook 10,000 pages. Once the room is three quarters full, an address on the Internet may hold only half of it. An address may try 60 saves an hour, and is slowed to 40 lines a second, blank or not. The whole room is slowed to 80, and then those who are waiting are heard in a random order. A visitor is disconnected for a line over 512 bytes, for leaving one unfinished for 10 minutes, or for falling 64 KB behind.
 - A flood may slow everyone's commands, within those limits, but never the beats.
