@@ -15,6 +15,11 @@ pub fn Section.middle(self) -> Pitch { (@lowest + @highest) / 2 }
 // A range goes by sound, so a key that flattens its lowest letter or sharpens its highest puts that
 // one outside it.
 pub fn Section.has_in_range(self, tone: Tone) -> Bool {
+  claim result
+    == (@lowest <= tone.pitch <= @highest
+      and tone != Tone { pitch: @lowest, accidental: :flat }
+      and tone != Tone { pitch: @highest, accidental: :sharp })
+
   Tone { pitch: @lowest }.sound() <= tone.sound() <= Tone { pitch: @highest }.sound()
 }
 
