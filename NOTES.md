@@ -1,5 +1,8 @@
 # Notes
 
+## Open question
+- What should `octave` do with a stand-in's note that would leave its section's range? The ticket moves the whole part and keeps such a note in lower case, but rule 2 says that it can't be sung there. Rule 2 wins: the note becomes a gap, as it does in a change of key, and the stand-in fills it within its range. So on those beats it isn't the same line, and that's most of a part that nobody has written. The other choices are to refuse the move, or to make those notes the singer's own, in capitals.
+
 ## Rules that must always hold
 1. All four parts always have the same number of beats.
 2. A stand-in never sounds outside its section's range, in any key.
@@ -14,6 +17,8 @@
 11. However often the key changes, people's notes keep their beats and syllables, and going back to the first key gives their pitches back exactly.
 12. Every note of a verse is in that verse's key.
 13. A page, old or new, always has the key and pitches that it was sung with.
+14. Moving my part by an octave changes no other part of the draft, no verse that has begun, and no page.
+15. When a part is moved by an octave, people's notes keep their beats and syllables, and moving it back gives their pitches back exactly.
 
 ## Other rules
 - A name is 1 to 16 letters (a to z) or digits, in lower case, and is held only while its visitor is connected. A first line that isn't a name closes the connection, and so does a minute's silence before it.
@@ -27,6 +32,7 @@
 - On the last beat, if every note that stand-ins must leave alone is in the key's chord, so is every note that they choose. The bass then chooses the key note, and in a minor key none chooses the third. A rest doesn't stop that. The notes that they must leave alone include earlier stand-ins' in an occupied section or a called page, so a seated bass keeps its last C when C major becomes A minor.
 - Only the leader changes the key, which lasts until the next `key` or `call`. A `key` that names none of the 22 is told how to type it, whoever leads.
 - A change of key moves every note of the draft, cut-off beats too, by the new key's height less the old one's. A stand-in's note that would leave its range becomes a gap, and going back doesn't restore it. If a person's would leave C0 to B8, nothing changes.
+- `octave` moves every note of the singer's section in the draft, whoever wrote it, cut-off beats too. A stand-in's note that would leave its range becomes a gap, and moving back doesn't restore it. If a person's would leave C0 to B8, nothing changes. Any other `octave` than `up` or `down` is told how to type it, seated or not.
 - A `write` is read in the draft's key, and is refused for its first pitch that the key doesn't spell that way, such as Cb4 in any key. That's checked after the singer's seat, and before whether the notes fit the scale or the verse.
 - The room's preference is the rounded average of those present who have stated one, seated or not. It's 7 if nobody has.
 - A new singer joins the back of the line to lead, and keeps their place if they change section. If the leader stands aside or goes, the next in line leads at once, for the rest of that verse and three more.
