@@ -27,6 +27,12 @@ pub table Letter | syllable: Syllable | semitones: Int {
 
 pub type Octave = Int where 0 <= it <= 8
 
+// A move of one octave.
+pub table Shift | letters: Int {
+  up            | octave
+  down          | -octave
+}
+
 pub fn of(letter: Letter, octave_number: Octave) -> Pitch { octave_number * octave + Int(letter) }
 
 pub fn letter(pitch: Pitch) -> Letter { Letter.all[pitch % octave] }

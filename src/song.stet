@@ -1,7 +1,7 @@
 // The song as it circles: the verse that's being sung, and the draft of the next one. Edits go into
 // the draft, and only the turn of a verse makes music of it.
 import ./keys { Key }
-import ./pitch { Pitch }
+import ./pitch { Pitch, Shift }
 import ./refusal { Refusal }
 import ./score { Chord, Note, Parts, Section, Sketch }
 import ./stand_ins
@@ -30,8 +30,10 @@ pub type Song {
     @verse == old @verse or (old @is_on_last_beat() and @beat == 0)
   }
 
-  // Only a write, a clear, a call or a new key changes what people wrote.
-  claim every method except [write, clear, call, change_key] { @has_same_writing(old self) }
+  // Only a write, a clear, a call, a new key or a new octave changes what people wrote.
+  claim every method except [write, clear, call, change_key, shift_part] {
+    @has_same_writing(old self)
+  }
 
   // The key lasts until it's changed.
   claim every method except [call, change_key] { @draft_key == old @draft_key }
@@ -233,6 +235,20 @@ fn transpose(sketches: [Sketch], from: Key, to: Key) -> List<Sketch> {
   sketches.map(
     sketch => score.parts_by(section => move_note(try sketch.at(section), section, letters, to))
   )
+}
+
+// Moves one section of the draft by an octave, including the beats that are cut off.
+pub fn Song.shift_part(edit self, section: Section, shift: Shift) {
+  draft = shifted(@draft, section, shift, @draft_key)
+  @cut_beats = shifted(@cut_beats, section, shift, @draft_key)
+  @draft = draft
+}
+
+fn shifted(sketches: [Sketch], section: Section, shift: Shift, key: Key) -> List<Sketch> {
+  sketches.map(sketch => score.parts_by(part => {
+    note = try sketch.at(part)
+    if part == section { move_note(note, section, shift.letters, key) } else { note }
+  }))
 }
 
 // Returns none, which is a gap, for a stand-in's note that would leave its range.

@@ -114,3 +114,45 @@ test "a sharp alone can take a stand-in's note out of its range" {
   song.change_key(keys.named("A major"))
   expect song.draft[0].treble is none
 }
+
+test "moving a part back gives people's pitches back, whatever keys came between" (
+  changes: [Key],
+  shift: Shift,
+) {
+  var song = Song()
+  song.resize(4)
+  song.shift_part(:tenor, shift)
+  for key in changes { song.change_key(key) }
+  song.shift_part(:tenor, if shift is :up { :down } else { :up })
+  song.change_key(keys.c_major)
+  song.resize(16)
+  expect song.draft.map(sketch => sketch.tenor) == score.opening_tune().map(sketch => sketch.tenor)
+}
+
+test "a part moves as far as either end of the scale, and a move past it changes nothing" {
+  (shift, last_to_fit, end, too_far) = each(
+    (Shift.down, pitch.of(:c, 1), pitch.of(:c, 0), pitch.of(:b, 0)),
+    (Shift.up, pitch.of(:b, 7), pitch.of(:b, 8), pitch.of(:c, 8)),
+  )
+
+  beat = each(3, 15)
+  var song = Song()
+  song.write(:tenor, beat, [Note.written(last_to_fit)])
+  song.write(:bass, beat, [Note.written(too_far)])
+  song.resize(4)
+  before = song
+  expect song.shift_part(:bass, shift) fails :off_the_scale
+  expect song == before
+
+  song.shift_part(:tenor, shift)
+  expect (song.draft + song.cut_beats)[beat].tenor == Note.written(end)
+}
+
+test "an octave takes a stand-in's C3 to the top of the bass's range, and its C#3 past it" {
+  (name, moved) = each(("C major", some(Note.supplied(pitch.of(:c, 4)))), ("D major", none))
+  chord = Parts { ..score.parts_by(_ => Note.rest), bass: Note.supplied(pitch.of(:c, 3)) }
+  var song = Song()
+  song.call([chord], keys.named(name))
+  song.shift_part(:bass, :up)
+  expect song.draft[0].bass == moved
+}
