@@ -2,6 +2,7 @@
 import ./company { Name }
 import ./keys { Key }
 import ./notation { Mark }
+import ./pitch { Shift }
 import ./refusal { Refusal }
 import ./score { Section }
 import ./song
@@ -21,6 +22,7 @@ pub type Request =
   | leave
   | write(first: Size, marks: List<Mark>)
   | clear
+  | shift_part(Shift)
   | prefer(Quality, Liking)
   | resize(song.Length)
   | change_key(Key)
@@ -42,6 +44,8 @@ pub const help = """
                          -  ?           a rest, or a gap for the stand-in to fill
                        your first note is placed by the one that it replaces
   clear                ask the stand-in for a whole new part
+  octave up            move your whole part up an octave
+  octave down          move it down an octave
   prefer open N        from 0 for full chords to 10 for bare fifths and octaves
   prefer steps N       from 0 for bold leaps to 10 for singable steps
   show, show next      see this verse, or the draft of the next one
@@ -103,6 +107,8 @@ fn parse_request(words: [Str]) -> Request {
     }
     ["write", ..] => fail Refusal.usage("write 5 fa sol la (which fills beats 5, 6 and 7)")
     ["clear"] => :clear
+    ["octave", word] if Shift.from_name(word) is some(shift) => :shift_part(shift)
+    ["octave", ..] => fail Refusal.usage("octave up, or octave down")
     ["prefer", ..] => parse_preference(words[1..])
       else fail Refusal.usage("prefer open 9, or prefer steps 2 (from 0 to 10)")
     ["beats", word]

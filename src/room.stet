@@ -306,7 +306,7 @@ spec fn differs_only_in(before: Song, after: Song, section: Section, first: Int,
 
 // A refusal leaves the room as it was, since the change that it's in is dropped.
 pub fn Room.answer(edit self, edit tx: Tx, name: Name, request: Request) {
-  // Only these four requests touch the song, and a new length loses nobody's notes.
+  // Only these five requests touch the song, and a new length loses nobody's notes.
   claim match request {
     :write(first, marks) if succeeds => any section: Section {
       @company.has_seated(name, section) and is_rewritten(old @song, @song, section, first, marks)
@@ -314,6 +314,7 @@ pub fn Room.answer(edit self, edit tx: Tx, name: Name, request: Request) {
     :clear if succeeds => any section: Section {
       @company.has_seated(name, section) and @song.has_cleared(old @song, section)
     }
+    :shift_part(_) if succeeds => true
     :resize(beats) if succeeds => @song.draft.size == beats
       and @song.has_same_writing(old @song)
       and @song.is_called == old @song.is_called
@@ -394,6 +395,12 @@ pub fn Room.answer(edit self, edit tx: Tx, name: Name, request: Request) {
       section = @company.seat_of(name)
       @song.clear(section)
       @outboxes.tell_everyone(edit tx, "* {name} clears the {section.name} for the next verse.")
+    }
+    :shift_part(shift) => {
+      section = @company.seat_of(name)
+      @song.shift_part(section, shift)
+      part = "the next verse's {section.name}"
+      @outboxes.tell_everyone(edit tx, "* {name} moves {part} {shift.name} an octave.")
     }
     :prefer(quality, liking) => {
       @company.prefer(name, quality, liking)

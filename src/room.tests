@@ -1,6 +1,6 @@
 import ./keys { Key }
 import ./notation { Direction }
-import ./pitch { Pitch, Syllable }
+import ./pitch { Pitch, Shift, Syllable }
 import ./score { Chord, Note, Section }
 
 type Person = ann | bo | cy
@@ -16,6 +16,7 @@ type Event =
   | write(Person, Beat, Phrase)  // with the sharps and flats that the key has
   | write_carelessly(Person, Beat, Phrase)
   | clear(Person)
+  | shift_part(Person, Shift)
   | resize(Person, Beats)
   | change_key(Person, Key)
   | save(Person, verses_ago: Beat)
@@ -82,6 +83,23 @@ fn Model.change_key(edit self, key: Key) -> Bool {
   for spot, note in @fixed {
     if note is :supplied(sung) and is_in_range(spot.0, sung + letters, key) {
       moved.fixed[spot] = :supplied(sung + letters)
+    }
+  }
+
+  self = moved
+  true
+}
+
+// Returns false, and changes nothing, if a person's note would go off the scale.
+fn Model.shift_part(edit self, section: Section, shift: Shift) -> Bool {
+  letters = if shift is :up { 7 } else { -7 }
+  var moved = self
+  for beat in 0..song.max_beats {
+    if @written.get((section, beat)) is some(:written(sung)) {
+      moved.put(section, beat, Note.written(Pitch.of(sung + letters) else return false))
+    } else if @fixed.get((section, beat)) is some(:supplied(sung)) {
+      fits = is_in_range(section, sung + letters, @key)
+      moved.put(section, beat, if fits { Note.supplied(sung + letters) } else { none })
     }
   }
 
@@ -204,6 +222,10 @@ fn act(edit room: Room, edit model: Model, event: Event) {
       section = model.seats.get(person) else return
       for beat in 0..song.max_beats { model.put(section, beat, none) }
     }
+    :shift_part(person, shift) => {
+      is_allowed = model.seats.has(person) and model.shift_part(model.seats[person], shift)
+      expect room.accepts(person, :shift_part(shift)) == is_allowed
+    }
     :resize(person, beats) => {
       expect room.accepts(person, :resize(beats)) == model.leads(person)
       if model.leads(person) { model.beats = beats }
@@ -243,7 +265,8 @@ fn act(edit room: Room, edit model: Model, event: Event) {
       model.put_chords(page.chords)
     }
     // These have their own.
-    :ask(_, :join(_) | :leave | :write(_, _) | :clear | :resize(_) | :change_key(_)) => {}
+    :ask(_, :join(_) | :leave | :write(_, _) | :clear | :shift_part(_)) => {}
+    :ask(_, :resize(_) | :change_key(_)) => {}
     :ask(person, request) => {
       _ = room.accepts(person, request)
       if request is :hush { model.hushed.add(person) }
@@ -332,6 +355,18 @@ test "notes follow the key through any changes, in a called page and while they'
 ) {
   written: List<Event> = [:call(:ann), :resize(:ann, 8), :write(:bo, 3, phrase), :resize(:ann, 4)]
   check_against_model(written + changes.flat_map(key => [Event.change_key(:ann, key), between]))
+}
+
+test "one part moves by octaves in any key, in a called page and while it's cut off" (
+  phrase: Phrase,
+  key: Key,
+  shifts: [Shift; 3],
+  between: Event,
+) {
+  mover = each(Person.ann, Person.bo)
+  written: List<Event> = [:call(:ann), :resize(:ann, 8), :write(mover, 3, phrase), :resize(:ann, 4)]
+  moved = shifts.flat_map(shift => [Event.shift_part(mover, shift), between])
+  check_against_model(written + [Event.change_key(:ann, key)] + moved)
 }
 
 test "someone who asks for many scores, and reads them, still hears the beats" {
@@ -423,7 +458,7 @@ test "notes are under their sections' names in any verse, whenever someone start
   expect check_columns(room.outboxes.collect("ann").text) >= 16
 }
 
-type Verb = write | save | show | book | page | call | beats | prefer | join | key
+type Verb = write | save | show | book | page | call | beats | prefer | join | key | octave
 
 test "any line is understood or refused, without a panic" (
   verb: Verb,
