@@ -314,7 +314,9 @@ pub fn Room.answer(edit self, edit tx: Tx, name: Name, request: Request) {
     :clear if succeeds => any section: Section {
       @company.has_seated(name, section) and @song.has_cleared(old @song, section)
     }
-    :shift_part(_) if succeeds => true
+    :shift_part(shift) if succeeds => any section: Section {
+      @company.has_seated(name, section) and @song.is_shifted(old @song, section, shift)
+    }
     :resize(beats) if succeeds => @song.draft.size == beats
       and @song.has_same_writing(old @song)
       and @song.is_called == old @song.is_called
@@ -352,6 +354,13 @@ pub fn Room.answer(edit self, edit tx: Tx, name: Name, request: Request) {
         and first + marks.size <= @song.draft.size
         and every mark in marks { not notation.is_out_of_key(mark, @song.draft_key) })
     else => true
+  }
+
+  // They can always move it by an octave too, so long as people's notes would stay on the scale.
+  claim if request is :shift_part(shift) {
+    succeeds == any section: Section {
+      @company.has_seated(name, section) and (old @song).can_shift(section, shift)
+    }
   }
 
   // The leader can always change the length, and nobody else can.

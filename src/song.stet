@@ -134,6 +134,89 @@ pub spec fn Song.fits_in(self, key: Key) -> Bool {
   }
 }
 
+// Every note of the section, even one that's cut off, has moved by an octave on its own beat, and
+// all else is as it was.
+pub spec fn Song.is_shifted(self, before: Song, section: Section, shift: Shift) -> Bool {
+  are_shifted(before.draft, @draft, section, shift, @draft_key)
+    and are_shifted(before.cut_beats, @cut_beats, section, shift, @draft_key)
+    and @draft_key == before.draft_key
+    and @is_called == before.is_called
+}
+
+spec fn are_shifted(
+  was: [Sketch],
+  now: [Sketch],
+  section: Section,
+  shift: Shift,
+  key: Key,
+) -> Bool {
+  now.size == was.size and every beat in 0..now.size {
+    every part: Section {
+      if part == section {
+        is_note_shifted(was[beat].at(part), now[beat].at(part), section, shift, key)
+      } else {
+        now[beat].at(part) == was[beat].at(part)
+      }
+    }
+  }
+}
+
+spec fn is_note_shifted(was: Note?, now: Note?, section: Section, shift: Shift, key: Key) -> Bool {
+  match was {
+    some(:written(sung)) => now is some(:written(moved)) and is_octave(sung, moved, shift, key)
+    some(:supplied(sung))
+      if Pitch.of(octave_from(sung, shift)) is some(moved)
+        and section.has_in_range(key.tone(moved)) =>
+          now == Note.supplied(moved) and is_octave(sung, moved, shift, key)
+    some(:supplied(_)) | none => now is none
+    some(:rest) => now == Note.rest
+  }
+}
+
+spec fn octave_from(sung: Pitch, shift: Shift) -> Int {
+  if shift is :up { sung + 7 } else { sung - 7 }
+}
+
+// It's the same letter and syllable, and it sounds twelve semitones away.
+spec fn is_octave(sung: Pitch, moved: Pitch, shift: Shift, key: Key) -> Bool {
+  moved == octave_from(sung, shift)
+    and key.syllable(moved) == key.syllable(sung)
+    and key.tone(moved).sound() - key.tone(sung).sound() == if shift is :up { 12 } else { -12 }
+}
+
+// Moving a part back gives people's pitches back exactly.
+pub proof fn moving_back_restores_the_writing(
+  first: Song,
+  moved: Song,
+  back: Song,
+  section: Section,
+  there: Shift,
+  home: Shift,
+) {
+  require there != home
+  require moved.is_shifted(first, section, there) and back.is_shifted(moved, section, home)
+  claim back.has_same_writing(first)
+}
+
+// Nothing stops a part from being moved back.
+pub proof fn a_part_can_be_moved_back(
+  first: Song,
+  moved: Song,
+  section: Section,
+  there: Shift,
+  home: Shift,
+) {
+  require there != home and moved.is_shifted(first, section, there)
+  claim moved.can_shift(section, home)
+}
+
+// An octave away, every note that a person wrote in the section would still be from C0 to B8.
+pub spec fn Song.can_shift(self, section: Section, shift: Shift) -> Bool {
+  every sketch in @draft + @cut_beats {
+    if sketch.at(section) is some(:written(sung)) { 0 <= octave_from(sung, shift) <= pitch.highest }
+  }
+}
+
 // The draft has exactly the notes of `chords`, with no gaps.
 pub spec fn is_draft_of(draft: [Sketch], chords: [Chord]) -> Bool {
   draft.size == chords.size and every beat in 0..draft.size {
@@ -239,12 +322,18 @@ fn transpose(sketches: [Sketch], from: Key, to: Key) -> List<Sketch> {
 
 // Moves one section of the draft by an octave, including the beats that are cut off.
 pub fn Song.shift_part(edit self, section: Section, shift: Shift) {
+  claim @verse == old @verse and @beat == old @beat
+  claim succeeds == (old self).can_shift(section, shift)
+  claim if succeeds { @is_shifted(old self, section, shift) } else { self == old self }
+
   draft = shifted(@draft, section, shift, @draft_key)
   @cut_beats = shifted(@cut_beats, section, shift, @draft_key)
   @draft = draft
 }
 
 fn shifted(sketches: [Sketch], section: Section, shift: Shift, key: Key) -> List<Sketch> {
+  claim if succeeds { are_shifted(sketches, result, section, shift, key) }
+
   sketches.map(sketch => score.parts_by(part => {
     note = try sketch.at(part)
     if part == section { move_note(note, section, shift.letters, key) } else { note }
