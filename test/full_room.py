@@ -1,6 +1,6 @@
 #!/usr/bin/env python3
 # Runs the built server at its limits: a full room on a fast beat, the longest verse, and everyone
-# writing a whole part at once. The test runner sets PROGRAM and PORT.
+# writing a whole part at once, and then moving it. The test runner sets PROGRAM and PORT.
 import asyncio
 import os
 import re
@@ -80,6 +80,25 @@ async def fill_the_room():
             lowest, highest = RANGES[section]
             assert syllable.isupper() or sound(lowest) <= sound(note) <= sound(highest), line
             assert syllable.isupper() or section != "alto", line
+
+    await move_the_alto(leader, others, number)
+
+
+# The alto's highest note is G#4, so four moves fit and the rest are refused.
+async def move_the_alto(leader, altos, last_verse):
+    for visitor in altos:
+        visitor.say("octave up\nhush")
+    for visitor in altos:
+        await visitor.hear("The singing goes on without you.")
+    assert sum("! That goes off the scale" in visitor.heard for visitor in altos) == len(altos) - 4
+
+    leader.say(f"show {last_verse}\nshow next\nhush")
+    await leader.hear("The singing goes on without you.")
+    assert leader.heard.count("moves the next verse's alto up an octave.") == 4
+    rows = " ".join(re.findall(r"^alto .*", leader.heard, re.M))
+    notes = [(name, sound(note)) for name, note in re.findall(r"(\w+) +([A-G][#b]?\d)", rows)]
+    assert len(notes) == 2 * BEATS
+    assert notes[BEATS:] == [(name, height + 4 * 12) for name, height in notes[:BEATS]], rows
 
 
 async def read_the_songbook():
