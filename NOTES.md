@@ -1,7 +1,7 @@
 # Notes
 
 ## Open question
-- What should `octave` do with a stand-in's note that would leave its section's range? The ticket moves the whole part and keeps such a note in lower case, but rule 2 says that it can't be sung there. Rule 2 wins: the note becomes a gap, as it does in a change of key, and the stand-in fills it within its range. So on those beats it isn't the same line, and that's most of a part that nobody has written. The other choices are to refuse the move, or to make those notes the singer's own, in capitals.
+- What should `octave` do with a stand-in's note that would leave its section's range? The ticket moves the whole part and keeps such a note in lower case, but rule 2 says that it can't be sung there. Rule 2 wins: the note becomes a gap, as it does in a change of key, and the stand-in fills it within its range. So on those beats it isn't the same line, and that's usually most of a part that nobody has written. The other choices are to refuse the move, or to make those notes the singer's own, in capitals.
 
 ## Rules that must always hold
 1. All four parts always have the same number of beats.

@@ -36,6 +36,7 @@ Everything that changes the music takes effect together, when the next verse beg
 | `join alto`, `leave` | take over treble, alto, tenor or bass, or stand aside |
 | `write 5 fa sol+ G4 - ?` | rewrite your part from beat 5. `fa` is the nearest fa to the note before, `sol+` is the next sol above it (`sol-` is below), `G4`, `F#4` or `Bb3` is an exact pitch, `-` is a rest, and `?` leaves the beat to the stand-in. If your first note is a syllable, it's placed by the note that it replaces |
 | `clear` | ask the stand-in for a whole new part, including any beats that `beats` has cut off |
+| `octave up`, `octave down` | move your whole part by an octave, including any beats that `beats` has cut off |
 | `prefer open 9` | ask for full chords (0), or bare fifths and octaves (10) |
 | `prefer steps 2` | ask for bold leaps (0), or singable steps (10) |
 | `show`, `show 1`, `show next` | see this verse, a recent one, or the draft of the next |
@@ -70,6 +71,11 @@ Shapes let a tune read the same in any key. A major scale is *fa sol la fa sol l
 
 Stand-ins sing the key's notes, and prefer to begin and end on its own chord. They always end on it if every note that they must leave alone on the last beat is in it. The bass then chooses the key note, and in a minor key none of them chooses the third. They leave an occupied section's notes alone, so a seated bass may want to rewrite its last note when major becomes minor.
 
+## Octaves
+If a part lies too high or too low, `octave down` or `octave up` moves all of it, and can be repeated. Each note keeps its beat and its syllable, and rests and gaps stay. A move that would take a person's note beyond C0 to B8 is refused.
+
+People's notes can leave the section's range, but a stand-in's can't. One that would leave it becomes a gap, as in a change of key, and moving back doesn't restore it. The ranges are less than an octave and a half wide, so that's usually most of a part that nobody has written. To keep a stand-in's line whole, `write` its notes as your own first.
+
 ## What's proved
 The proofs start at a command that has already been read, and stop at the visitors' outboxes and the songbook's store.
 
@@ -77,7 +83,7 @@ The proofs start at a command that has already been read, and stop at the visito
 - All four parts have the same number of beats. The types ensure it, since a verse is a list of beats that each have four notes.
 - In every verse, each stand-in's note sounds within its section's range, whatever the key.
 - Each new verse has every note and rest that people have in the draft, on the same beat and in the same section.
-- Only `write`, `clear`, `call` and `key` change what people wrote. Coming, going, singing and changing the number of beats lose none of it, even on beats that are cut off.
+- Only `write`, `clear`, `octave`, `call` and `key` change what people wrote. Coming, going, singing and changing the number of beats lose none of it, even on beats that are cut off.
 - A `write` changes only the beats that it's aimed at, in the singer's own section. Each gets the pitch, syllable, rest or gap that was asked for.
 - A `clear` leaves a gap on every beat of the singer's own section, even those that are cut off, and changes no other section.
 - A `write` or a `clear` that's refused leaves the song as it was.
@@ -96,6 +102,12 @@ The proofs start at a command that has already been read, and stop at the visito
 - The leader can always change the key unless a person's note would leave C0 to B8, and nobody else can. A `key` that's refused leaves the song as it was.
 - A `write` is refused if it has a pitch that the draft's key doesn't spell that way.
 - If every note that stand-ins must leave alone on the last beat is in the key's chord, so is every note that they choose there. The bass's is then the key note, and in a minor key none is the third. These rules never leave a stand-in without a note to sing.
+
+**Octaves**
+- An `octave` moves every note of the singer's own section, cut-off beats too, by twelve semitones in the direction asked for, on the same beat and syllable. People's notes stay theirs, rests and gaps stay, and a stand-in's note becomes a gap just if it would be out of range.
+- It changes no other part of the draft, nor its key or its number of beats, nor any verse that has begun.
+- A part that has just been moved can always be moved back, which gives people's pitches back exactly.
+- A seated singer can always move their part unless a person's note in it would leave C0 to B8, and nobody else can. An `octave` that's refused leaves the song as it was.
 
 **Leading**
 - The line to lead holds exactly those who are seated, and nobody can unseat someone else.
