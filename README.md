@@ -77,7 +77,11 @@ If a part lies too high or too low, `octave down` or `octave up` moves all of it
 People's notes can leave the section's range, but a stand-in's can't. One that would leave it becomes a gap, as in a change of key, and moving back doesn't restore it. The ranges are less than an octave and a half wide, so that's usually most of a part that nobody has written. To keep a stand-in's line whole, `write` its notes as your own first.
 
 ## What's proved
-The proofs start at a command that has already been read, and stop at the visitors' outboxes and the songbook's store.
+The proofs start at a command that has already been read. They stop at the songbook's store, and at each visitor's *outbox*, which holds the lines that are waiting to be sent to them. The *draft* is the next verse so far, as `show next` gives it.
+
+Two gaps apply to all of these rules, and both are only tested:
+- The proofs don't rule out an internal error that stops a command or a beat. So "can always" means "is never refused".
+- They take the music's tables as the code gives them: the sections' ranges, the limits of C0 and B8, and each key's sharps, flats, syllables, key note and height.
 
 **The song**
 - All four parts have the same number of beats. The types ensure it, since a verse is a list of beats that each have four notes.
@@ -87,21 +91,21 @@ The proofs start at a command that has already been read, and stop at the visito
 - A `write` changes only the beats that it's aimed at, in the singer's own section. Each gets the pitch, syllable, rest or gap that was asked for.
 - A `clear` leaves a gap on every beat of the singer's own section, even those that are cut off, and changes no other section.
 - A `write` or a `clear` that's refused leaves the song as it was.
-- A seated singer can always `clear`, or write rests, gaps and the key's pitches that fit in the verse.
+- A seated singer can always `clear`, or write rests, gaps and exact pitches of the key that fit in the verse. That a `write` with syllables is accepted is only tested.
 - `call` makes the draft exactly the page, in the page's key, and leaves nothing of the tune before it.
-- In an occupied section, or in the first verse after a `call`, stand-ins only fill gaps. They would also replace a stand-in's note that's out of range, which only a page saved under other ranges could have.
+- In an occupied section, or in the first verse after a `call`, stand-ins only fill gaps and replace any stand-in's note that's out of range. (Only a page saved under other ranges could have one.) That they choose an empty section's notes afresh in other verses is only tested.
 - No command changes the verse that's being sung. It moves on one beat at a time, and is replaced only after its last.
 - Each beat goes to the end of every listener's outbox, as the same line, unless they've been cut off for falling behind.
 - A visitor is a listener from when they come in, and only their own `hush` or `listen` changes that.
 
-**Keys.** These take each key's sharps, flats, syllables, key note and height as the code gives them, which is only tested.
+**Keys**
 - Every note of a verse is in that verse's key. The types ensure it, since a note holds only a letter and an octave, and the key gives it its sharp or flat.
 - Each new verse is in the draft's key, which only `key` and `call` change.
 - A `key` moves every note of the draft, cut-off beats too, by the difference in height, on the same beat and syllable. People's notes stay theirs, rests and gaps stay, and a stand-in's note becomes a gap just if it would be out of range.
 - However many changes of key there are, going back to the first gives people's pitches back exactly.
 - The leader can always change the key unless a person's note would leave C0 to B8, and nobody else can. A `key` that's refused leaves the song as it was.
 - A `write` is refused if it has a pitch that the draft's key doesn't spell that way.
-- If every note that stand-ins must leave alone on the last beat is in the key's chord, so is every note that they choose there. The bass's is then the key note, and in a minor key none is the third. These rules never leave a stand-in without a note to sing.
+- On the last beat, stand-ins choose only notes of the key's chord, unless a note that they must leave alone is outside it. In that ending, a bass note that they choose is the key note, and in a minor key they don't choose the third. These rules never leave a stand-in without a note to sing.
 
 **Octaves**
 - An `octave` moves every note of the singer's own section, cut-off beats too, by twelve semitones in the direction asked for, on the same beat and syllable. People's notes stay theirs, rests and gaps stay, and a stand-in's note becomes a gap just if it would be out of range.
@@ -118,7 +122,7 @@ The proofs start at a command that has already been read, and stop at the visito
 **The songbook.** These assume that the store's library works as its authors say.
 - A page is added only after a check that the singer who signs it was the leader. It has their title, and the verse that they asked for as it was sung, in its key.
 - A new page's title has a letter or a digit, as the Unicode library defines them.
-- No earlier page's title has the same key as a new page's, where a key is what titles are compared by. That keys ignore just case, spacing and how accents were typed is only tested.
+- A new page's title matches no earlier page's. That matching ignores just case, spacing and how accents were typed is only tested.
 - A save is announced only after the store has accepted it.
 - No page is ever changed or removed. This is checked at run time too.
 
