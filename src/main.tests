@@ -18,10 +18,10 @@ const beat_length = 5s
 
 fn with_server(scenario: fn()) { with_server_on([], scenario) }
 
-fn with_server_on(files: [(Str, [u8])], scenario: fn()) {
+fn with_server_on(files: [(Str, [u8])], beat: Duration = beat_length, scenario: fn()) {
   scenarios.run(
     main,
-    settings: ["--listen", "127.0.0.1:8090", "--beat", "{beat_length}"],
+    settings: ["--listen", "127.0.0.1:8090", "--beat", "{beat}"],
     files: files,
     scenario,
   )
@@ -235,6 +235,63 @@ test "a visitor who stops reading is cut off with no gap before it, and delays n
     expect late.is_closed() and lines.last() == "You fell too far behind. Come again!"
     expect lines.size > 80 and everything.starts_with(lines[..lines.size - 1])
     expect receive("ann") == ["* bo goes home."]
+  })
+}
+
+// Listens until `last` arrives, and checks that a link of 16,000 bytes a second would have carried
+// each line within 3 seconds.
+fn hear_on_slow_link(connection: Str, last: Str) -> List<Text> {
+  var heard = List<u8>(), asked_at = Clock.monotonic(), carried_at = Clock.monotonic()
+  loop {
+    reply = write_bytes(connection, "", 100ms)
+    carried_at = max(carried_at, Clock.monotonic()) + 1s * reply.bytes().size / 16_000
+    expect carried_at - asked_at <= 3s and not reply.is_closed()
+    asked_at = Clock.monotonic()
+    heard.extend(reply.bytes())
+    if reply.bytes().contains(last) { return heard.utf8_lossy().lines().map(line => "{line}") }
+  }
+}
+
+// Repeats a write for a minute, as fast as it's announced. Returns how many were sent.
+fn repeat_write(name: Str, line: Str) -> Int {
+  end = Clock.monotonic() + 1m
+  var sent = 0
+  while Clock.monotonic() < end {
+    _ = write_bytes_until(name, "{line}\n".repeat(40), 1m, reply => {
+      reply.bytes().utf8_lossy().count("* {name} writes") == 40
+    })
+
+    sent += 40
+  }
+
+  _ = say(name, "leave")
+  sent
+}
+
+test "a minute of long writes costs a listener on a slow link no beat, and holds up nobody" {
+  with_server_on([], 1s, () => {
+    enter("ann")
+    sit("bo", "bass")
+    _ = say("bo", "beats 64")
+    enter("cy")
+    (heard, writes, _) = tasks.all(
+      () => hear_on_slow_link("ann", "* bo leaves"),
+      () => repeat_write("bo", "write 1{" C3".repeat(64)}"),
+      () => for _ in 0..20 {
+        _ = write_bytes_until("cy", "", 2s, _ => false)
+        reply = write_bytes_until("cy", "who\n", 1s, said => said.bytes().contains("standing by"))
+        expect reply.bytes().contains("standing by")
+      },
+    )
+
+    news = "* bo writes the next verse's bass, from beat 1: ◣FA  C3{"  ◣FA  C3".repeat(63)}"
+    expect heard.count(line => line == news) == writes
+    beats = heard.filter(is_beat).map(line => "{line[..4]}")
+    expect beats.size >= 60 and beats[0] == "1.02"
+    for index, label in beats {
+      expect label
+        == if index < 15 { "1.{(index + 2).zero_pad(2)}" } else { "2.{(index - 14).zero_pad(2)}" }
+    }
   })
 }
 
