@@ -1,6 +1,7 @@
 # Notes
 
 ## Open question
+- Does rule 16 cover my own typing? The ticket's details say "whatever the others type", so replies that go to one visitor aren't slowed. Someone on a slow link who asks for scores faster than it carries them still delays their own beats.
 - What should `octave` do with a stand-in's note that would leave its section's range? The ticket moves the whole part and keeps such a note in lower case, but rule 2 says that it can't be sung there. Rule 2 wins: the note becomes a gap, as it does in a change of key, and the stand-in fills it within its range. So on those beats it isn't the same line, and that's usually most of a part that nobody has written. The other choices are to refuse the move, or to make those notes the singer's own, in capitals.
 
 ## Rules that must always hold
@@ -19,6 +20,7 @@
 13. A page, old or new, always has the key and pitches that it was sung with.
 14. Moving my part by an octave changes no other part of the draft, no verse that has begun, and no page.
 15. When a part is moved by an octave, people's notes keep their beats and syllables, and moving it back gives their pitches back exactly.
+16. Nobody's typing costs me a beat or my place in the room, if my link carries 128 kbit/s.
 
 ## Other rules
 - A name is 1 to 16 letters (a to z) or digits, in lower case, and is held only while its visitor is connected. A first line that isn't a name closes the connection, and so does a minute's silence before it.
@@ -51,4 +53,6 @@
 - A score's notes fit in 80 columns in every key. A page's heading stays on one line, so a long title takes it past that.
 - A hushed visitor still hears of each new verse and of what people do.
 - The room holds 256 visitors, and the songbook 10,000 pages. Once the room is three quarters full, an address on the Internet may hold only half of it. An address may try 60 saves an hour, and is slowed to 40 lines a second, blank or not. The whole room is slowed to 80, and then those who are waiting are heard in a random order. A visitor is disconnected for a line over 512 bytes, for leaving one unfinished for 10 minutes, or for falling 64 KB behind.
+- A command whose announcement is over 160 bytes also waits while the room is more than half a second ahead of 14,000 bytes a second. That can only be a `write` of more than 8 notes, or a `call` or `save` of a title that's over about 80 bytes. Those who are waiting go in a random order, in which an announcement of up to 320 bytes has ten times the chance.
+- A command that waits is checked against the room as it is when its turn comes, and a shutdown drops it. A `save` is stored first, and only its announcement waits.
 - A flood may slow everyone's commands, within those limits, but never the beats.

@@ -57,6 +57,8 @@ A title needs a letter or a digit, in any script. It also has to differ from eve
 
 Lines from the server begin with `~` for a new verse, `*` for something that a person did, and `!` for a refusal.
 
+Your link needs to carry 128 kbit/s, which is 16,000 bytes a second. At the usual tempo, you then hear each beat within 3 seconds and are never cut off, whatever the others type. A slower link can still fall behind in a busy room, and be cut off. To keep to that speed, a long `write` may have to wait its turn, and so may a `call` or `save` with a very long title. Each is still carried out and announced in full.
+
 ## Keys
 Shapes let a tune read the same in any key. A major scale is *fa sol la fa sol la mi*, and a minor is *la mi fa sol la fa sol*. The two keys in each column share their sharps or flats, and their syllables.
 
@@ -131,6 +133,7 @@ Two gaps apply to all of these rules, and both are only tested:
 - Which octave a syllable lands in, how beats and scores are written out, and the tempo. The columns are tested with verse numbers of up to 19 digits.
 - That announcements reach everyone, and that outboxes are sent whole and in order. The tests include a full room of 256, a visitor who stops reading, a save on a slow disk, and a flood from 200 addresses.
 - That a flood is slowed to the limits in NOTES.md, and that others are still heard during it.
+- That a listener who reads 16,000 bytes a second hears each beat within 3 seconds, in floods of each kind of command from up to 254 addresses, and that short commands don't wait for long ones.
 - That each of the 22 keys has the right scale, syllables and height, and that its scores fit in 80 columns.
 - That a page from before there were keys opens in C major, with the same notes.
 - That the 50 verses before this one are remembered.

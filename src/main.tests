@@ -205,13 +205,13 @@ test "visitors who are waiting to be heard still hear everything, in the same or
         name,
         longest_writes(10),
         1m,
-        reply => reply.bytes().last_items(200).contains("2.03 "),
+        reply => reply.bytes().last_items(200).contains("2.05 "),
       )
     })
 
     lines = lines_of(heard[0])
     expect heard.all(reply => reply.bytes() == heard[0].bytes())
-    expect lines.filter(is_beat).map(line => "{line[..4]}") == ["2.02", "2.03"]
+    expect lines.filter(is_beat).map(line => "{line[..4]}") == ["2.02", "2.03", "2.04", "2.05"]
     for name in names {
       expect lines.count(line => line.starts_with("* {name} writes")) == 10
     }
@@ -226,7 +226,7 @@ test "a visitor who stops reading is cut off with no gap before it, and delays n
     _ = tasks.map(["ann", "bo"], name => hear_until(name, "1.02 "))
 
     reply =
-      write_bytes_until("ann", longest_writes(240), 1m, heard => heard.bytes().contains("1.04 "))
+      write_bytes_until("ann", longest_writes(240), 1m, heard => heard.bytes().contains("1.06 "))
     everything = lines_of(reply)
     expect everything.count(line => line.starts_with("* ann writes")) == 240
 
@@ -296,9 +296,11 @@ test "a minute of long writes costs a listener on a slow link no beat, and holds
 }
 
 test "a flood doesn't hold up a shutdown" {
+  flood = each("prefer open 1\n".repeat(1000), longest_writes(100))
   with_server(() => {
-    enter("ann")
-    _ = exchange("ann", "prefer open 1\n".repeat(1000))
+    sit("ann", "tenor")
+    lead(["beats 64", "key G major"])
+    _ = exchange("ann", flood)
     since = checkpoint()
     send_sigterm()
     expect since.exit_codes() == [0]
@@ -768,11 +770,11 @@ test "a leader whose save waits for the disk isn't cut off by a flood" {
     sit("bo", "alto")
     lead(["beats 64", "key G major"])
     _ = tasks.map(["ann", "bo"], name => hear_until(name, "1.02 "))
-    set_disk_fault(:slow(3s))
+    set_disk_fault(:slow(7s))
 
     typed: List<(Text, Text)> = [("ann", "save 1 Hope\n"), ("bo", longest_writes(240))]
     heard = tasks.map(typed, ((name, text)) => {
-      lines_of(write_bytes_until(name, text, 1m, reply => reply.bytes().contains("1.04 ")))
+      lines_of(write_bytes_until(name, text, 1m, reply => reply.bytes().contains("1.06 ")))
     })
 
     expect heard[0].last() == heard[1].last()

@@ -3,6 +3,7 @@
 import shared_state { Table, Tx }
 import tasks
 import ./company { Name }
+import ./pace { Backlog }
 
 // A visitor who falls further behind than this is disconnected, so nobody is left with a gap.
 pub const max_outbox_size = 64 << 10
@@ -12,7 +13,10 @@ const output_added = tasks.Notify.new()
 // If `is_last` is set, the connection ends after `text`.
 pub data Outbox { text: Text = "", is_last: Bool = false }
 
-pub type Outboxes { by_name: Table<Name, Outbox> = Table() }
+pub type Outboxes {
+  by_name: Table<Name, Outbox> = Table(),
+  pub readonly backlog: Backlog = Backlog(),  // of what everyone has been told
+}
 
 pub spec fn Outboxes.of(self, name: Name) -> Outbox? { @by_name.get(name) }
 
@@ -71,5 +75,6 @@ pub fn Outboxes.tell(edit self, edit tx: Tx, name: Name, message: Str) {
 }
 
 pub fn Outboxes.tell_everyone(edit self, edit tx: Tx, message: Str) {
+  @backlog.add(message.size + 1, Clock.monotonic())
   for name in @by_name.keys() { @tell(edit tx, name, message) }
 }

@@ -1,5 +1,5 @@
 // How fast visitors' lines are acted on. Most lines are announced to the whole room, so a flood
-// that wasn't made to wait would overflow everyone else's outbox.
+// that wasn't made to wait would delay everyone else's beats, and then overflow their outboxes.
 import server/rate
 
 // One address can use at most half of the room's pace.
@@ -16,3 +16,48 @@ pub fn admit_line(source: u64) -> Bool {
 // How long to wait before asking again. If this were fixed, the same few visitors would be first
 // to ask each time, and the others would never be heard.
 pub fn retry_delay() -> Duration { 25ms + Duration.from_ms(Random.below(50)) }
+
+// ## Long announcements
+
+// A listener is promised to keep up at 16,000 bytes a second. What announcements leave of that is
+// for the beats, the listener's own replies and the network's overhead.
+const announced_per_second = 14_000
+
+// A command that announces no more than this waits only as a line does. That's any command but a
+// write of more than 8 notes, or a call or save of a title that's long in bytes.
+const max_short_size = 160
+
+// However many short ones there are, they leave some of the link to the others.
+claim room_lines.n * max_short_size < announced_per_second
+
+// This is enough for any call or save, and for a write of 21 notes.
+const max_phrase_size = 320
+
+// A long announcement waits while the backlog is longer than this. What doesn't wait can add two
+// seconds more, with a burst of short ones and a full room going home at once.
+const max_backlog = 500ms
+
+// How far the announcements have got ahead of the slowest link. Nobody's real link is measured, so
+// a visitor who stops reading slows nobody.
+pub type Backlog {
+  pub readonly total_size: Int = 0,  // of all that's ever been announced
+  clears_at: MonotonicTime = MonotonicTime.distant_past(),
+}
+
+pub fn Backlog.new() -> Backlog { Backlog {} }
+
+pub fn Backlog.add(edit self, size: Int, now: MonotonicTime) {
+  @total_size += size
+  @clears_at = max(@clears_at, now) + 1s * size / announced_per_second
+}
+
+// Returns true if an announcement of this size may be made now.
+pub fn Backlog.admits(self, size: Int, now: MonotonicTime) -> Bool {
+  size <= max_short_size or @clears_at - now <= max_backlog
+}
+
+// The longest announcements ask again less often. So a phrase, a call or a save soon gets past a
+// flood of whole parts, and yet no length is shut out.
+pub fn retry_delay_for(size: Int) -> Duration {
+  retry_delay() * if size <= max_phrase_size { 1 } else { 10 }
+}

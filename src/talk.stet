@@ -3,7 +3,7 @@
 import error
 import net
 import queue
-import shared_state
+import shared_state { Tx }
 import tasks
 import server/listener
 import server/rate
@@ -15,7 +15,7 @@ import ./display
 import ./outboxes
 import ./pace
 import ./refusal { Refusal }
-import ./room { Shared }
+import ./room { Room, Shared }
 import ./score
 import ./songbook { database, Title }
 
@@ -66,7 +66,11 @@ pub fn handle_connection(edit connection: listener.Connection) {
       :stay
     }) else return
 
-    if next is :go_home { return connection.send("Go well.\n") }
+    match next {
+      :stay => {}
+      :go_home => return connection.send("Go well.\n")
+      :shut_down => fail listener.EndReason.draining
+    }
   }
 }
 
@@ -81,9 +85,9 @@ fn deliver(edit connection: listener.Connection, name: Name) -> Bool {
   not outbox.is_last
 }
 
-// A command may wait for the disk, and its visitor goes on hearing the room meanwhile. Returns none
-// if their connection can't go on. The command finishes even so, or a page that was stored might
-// never be announced.
+// A command may wait for the disk or to be announced, and its visitor goes on hearing the room
+// meanwhile. Returns none if their connection can't go on. The command finishes even so, or a page
+// that was stored might never be announced.
 fn deliver_during(
   edit connection: listener.Connection,
   name: Name,
@@ -152,11 +156,11 @@ fn admit(edit connection: listener.Connection) -> Presence? {
   }
 }
 
-type Next = stay | go_home
+type Next = stay | go_home | shut_down
 
 fn carry_out(name: Name, source: u64, line: [u8]) -> Next {
   match commands.parse(line) {
-    :room(request) => shared_state.change(Shared, (room, tx) => room.answer(edit tx, name, request))
+    :room(request) => return change_in_turn((room, tx) => room.answer(edit tx, name, request))
     :save(verse, title) => save(name, source, verse, title)
     :book(first) => reply(name, database.state().listing(first))
     :page(number) => {
@@ -168,12 +172,46 @@ fn carry_out(name: Name, source: u64, line: [u8]) -> Next {
     }
     :call(number) => {
       page = database.state().page(number)
-      shared_state.change(Shared, (room, tx) => room.call_page(edit tx, name, number, page))
+      return change_in_turn((room, tx) => room.call_page(edit tx, name, number, page))
     }
     :quit => return :go_home
   }
 
   :stay
+}
+
+data MustWait { size: Int }
+
+// Makes a change when the room can take what it announces. Only making it shows how much that is,
+// so one that comes too soon is dropped, and made again later.
+fn change_in_turn(change: fn(edit Room, edit Tx) fails Refusal) -> Next {
+  loop {
+    shared_state.change(Shared, (room, tx) => {
+      before = room.outboxes.backlog
+      change(edit room, edit tx)
+      size = room.outboxes.backlog.total_size - before.total_size
+      if not before.admits(size, Clock.monotonic()) { fail MustWait { size } }
+    }) catch MustWait { size } {
+      if not wait_to_announce(size) { return :shut_down }
+      continue
+    }
+
+    return :stay
+  }
+}
+
+// Returns false if a shutdown cuts the wait short.
+fn wait_to_announce(size: Int) -> Bool {
+  while not shared_state.read(
+    Shared,
+    room => room.outboxes.backlog.admits(size, Clock.monotonic()),
+  ) {
+    if listener.is_draining() or tasks.sleep(pace.retry_delay_for(size)) is not :woke {
+      return false
+    }
+  }
+
+  true
 }
 
 // The room hears of a page only once it's on disk. It's who led when they asked that counts, so the
@@ -200,6 +238,7 @@ fn save(name: Name, source: u64, verse: Int, title: Title) {
   }
 
   news = "* {name} saves verse {verse} as \"{title}\", on page {number} of the songbook."
+  _ = wait_to_announce(news.size + 1)  // The page is stored, so it's announced even in a shutdown.
   shared_state.change(Shared, (room, tx) => room.outboxes.tell_everyone(edit tx, news))
 }
 

@@ -155,6 +155,26 @@ test "a listener on a slow link keeps up with a full room, even when most of it 
   database.upkeep().run(() => check_floods(floods, type_short_commands))
 }
 
+test "a whole part is still written while others keep up a flood of shorter ones"
+    with saved_state.Store = database.open_in("data") {
+  flood = Flood { crowd: each(1, 10), habit: [:write(each(8, 16, 32, 63))], lasts: 30s }
+  database.upkeep().run(() => check_floods([flood], () => {
+    _ = tasks.sleep(3s)
+    expect type_line(singer_source, write_of(64)) is some(waited) and waited < 10s
+  }))
+}
+
+// The pace of lines alone would hold each of these for 2.5 seconds on average.
+test "a phrase of 21 notes gets past 200 visitors who write whole parts"
+    with saved_state.Store = database.open_in("data") {
+  flood = Flood { crowd: 200, habit: [:write(64)], lasts: 50s }
+  database.upkeep().run(() => check_floods([flood], () => {
+    start = Clock.monotonic()
+    for _ in 0..20 { expect type_line(singer_source, write_of(21)) is not none }
+    expect Clock.monotonic() - start < 20 * 2.5s
+  }))
+}
+
 // Each leader has a new address, so together they use the room's whole pace.
 fn lead_in_turn(next: Act) {
   _ = type_line(singer_source, "leave")
