@@ -107,20 +107,38 @@ fn Model.shift_part(edit self, section: Section, shift: Shift) -> Bool {
   true
 }
 
+fn Model.clashes_with_a_person(self, beat: Int, note: Note) -> Bool {
+  sung = note.pitch() else return false
+  Section.all.any(section => {
+    @written.get((section, beat)) is some(:written(own))
+      and (@key.tone(sung).sound() - @key.tone(own).sound()).abs() % 12 is 1 | 2 | 6 | 10 | 11
+  })
+}
+
+fn Model.people_clash(self, beat: Int) -> Bool {
+  Section.all.any(section => {
+    @written.get((section, beat)) is some(own) and @clashes_with_a_person(beat, own)
+  })
+}
+
 // Checks a verse that has just begun, and records it.
 fn Model.begin(edit self, verse: Verse) {
   expect verse.number == @sung.size + 1 and verse.chords.size == @beats and verse.key == @key
   for section in Section.all {
-    is_held = @is_called or @seats.values().has(section)
+    is_occupied = @seats.values().has(section)
     for beat, chord in verse.chords {
       note = chord.at(section)
       if @written.get((section, beat)) is some(own) {
         expect note == own
-      } else if is_held and @fixed.get((section, beat)) is some(kept) {
+      } else if @fixed.get((section, beat)) is some(kept)
+          and (@is_called or (is_occupied and not @clashes_with_a_person(beat, kept))) {
         expect note == kept
       } else {
         expect note is :supplied(sung) and is_in_range(section, sung, @key)
       }
+
+      // Outside a called page, a person is clashed with only if people's own notes clash.
+      expect @is_called or @people_clash(beat) or not @clashes_with_a_person(beat, note)
     }
   }
 
@@ -367,6 +385,18 @@ test "one part moves by octaves in any key, in a called page and while it's cut 
   written: List<Event> = [:call(:ann), :resize(:ann, 8), :write(mover, 3, phrase), :resize(:ann, 4)]
   moved = shifts.flat_map(shift => [Event.shift_part(mover, shift), between])
   check_against_model(written + [Event.change_key(:ann, key)] + moved)
+}
+
+test "stand-ins give way to what's written in any section, whoever sits where" (
+  phrase: Phrase,
+  key: Key,
+  writer: Section,
+  sitters: [Section; 2],
+  between: Event,
+) {
+  seated: List<Event> = [:sit(:ann, sitters[0]), :sit(:cy, sitters[1]), :sit(:bo, writer)]
+  written: List<Event> = [:change_key(:ann, key), :write(:bo, 2, phrase), between, :finish_verse]
+  check_against_model(seated + written)
 }
 
 test "someone who asks for many scores, and reads them, still hears the beats" {

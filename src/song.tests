@@ -49,6 +49,34 @@ test "in an occupied section, the stand-in fills a gap and leaves the rest" {
   expect after[0] is :supplied(_) and after[1..] == before[1..]
 }
 
+test "a stand-in's note that clashes with a person's is chosen just as a gap there would be" (
+  tune: [Pitch; 4],
+  writer: Section,
+  key: Key,
+  occupied: Parts<Bool>,
+) {
+  var song = Song()
+  song.clear(:tenor)
+  song.change_key(key)
+  song.resize(4)
+  song.finish_verse()
+  song.write(writer, 0, tune.map(sung => some(Note.written(sung))))
+
+  var with_gaps = copy song
+  for beat, sketch in song.draft {
+    for section in Section.all {
+      some(:supplied(sung)) = sketch.at(section) else continue
+      if (key.tone(sung).sound() - key.tone(tune[beat]).sound()).abs() % 12 is 1 | 2 | 6 | 10 | 11 {
+        with_gaps.write(section, beat, [none])
+      }
+    }
+  }
+
+  song.finish_verse(occupied)
+  with_gaps.finish_verse(occupied)
+  expect song.verse == with_gaps.verse
+}
+
 test "beats that are cut come back as they were, and new ones are filled in every section" {
   var song = Song()
   song.write(:alto, 15, [high_c])
