@@ -7,7 +7,7 @@
 ## Rules that must always hold
 1. All four parts always have the same number of beats.
 2. A stand-in never sounds outside its section's range, in any key.
-3. A stand-in never changes a note that a person wrote.
+3. A stand-in replaces its note in my section only if it clashes with a person's, and never changes a note that a person wrote.
 4. The verse that we're singing never changes under us. All our edits arrive together when the next one begins.
 5. Everyone who is listening hears the same beats, in the same order, however much the others type.
 6. Only the leader saves a verse, and everyone who stays seated gets a turn to lead.
@@ -26,12 +26,13 @@
 - A name is 1 to 16 letters (a to z) or digits, in lower case, and is held only while its visitor is connected. A first line that isn't a name closes the connection, and so does a minute's silence before it.
 - A section can have many singers. Of two writes to one beat, the later wins.
 - A person's notes outlast their visit. They stay until another person changes them, and the stand-in sings only the other beats.
-- A seated singer's unwritten beats stay as the stand-in last sang them. A stand-in enters an occupied section only for a beat that has no note at all.
+- A seated singer's unwritten beats stay as the stand-in last sang them, unless they clash with a person's note. That person can be in any section, or have gone home. A clash between two stand-ins' notes changes neither, and nor does one on a beat that's cut off.
+- If people's own notes clash, the stand-in's new note may have to clash too, and is then chosen afresh in each verse.
 - A syllable that has no earlier note in its `write`, and replaces none, is placed by the middle of the section's range. Of two that are equally near, the lower is taken.
 - Ranges bind only stand-ins, and people can write from C0 to B8. The stand-ins' ranges are treble D4-G5, alto G3-C5, tenor D3-G4 and bass G2-C4. They go by sound, so G#5 and Db4 are outside the treble's.
 - The opening tune counts as written by a person.
 - Stand-ins vary their parts from verse to verse, and prefer to begin and end on the key's own chord.
-- On the last beat, if every note that stand-ins must leave alone is in the key's chord, so is every note that they choose. The bass then chooses the key note, and in a minor key none chooses the third. A rest doesn't stop that. The notes that they must leave alone include earlier stand-ins' in an occupied section or a called page, so a seated bass keeps its last C when C major becomes A minor.
+- On the last beat, if every note that stand-ins must leave alone is in the key's chord, so is every note that they choose. The bass then chooses the key note, and in a minor key none chooses the third. A rest doesn't stop that. The notes that they must leave alone include earlier stand-ins' in a called page, and those in an occupied section that don't clash with a person's, so a seated bass keeps its last C when C major becomes A minor.
 - Only the leader changes the key, which lasts until the next `key` or `call`. A `key` that names none of the 22 is told how to type it, whoever leads.
 - A change of key moves every note of the draft, cut-off beats too, by the new key's height less the old one's. A stand-in's note that would leave its range becomes a gap, and going back doesn't restore it. If a person's would leave C0 to B8, nothing changes.
 - `octave` moves every note of the singer's section in the draft, whoever wrote it, cut-off beats too. A stand-in's note that would leave its range becomes a gap, and moving back doesn't restore it. If a person's would leave C0 to B8, nothing changes. Any other `octave` than `up` or `down` is told how to type it, seated or not.
@@ -39,7 +40,7 @@
 - The room's preference is the rounded average of those present who have stated one, seated or not. It's 7 if nobody has.
 - A new singer joins the back of the line to lead, and keeps their place if they change section. If the leader stands aside or goes, the next in line leads at once, for the rest of that verse and three more.
 - Beats that `beats` cuts off come back if the verse is lengthened again, but not after a `call`. In a section that has been cleared since, they come back as gaps. `write` can't reach them while they're cut off. Stand-ins fill any beats that are new.
-- `call` replaces the whole draft, including its key and what people had written in it. The page is sung once as it was saved, apart from edits made after the call.
+- `call` replaces the whole draft, including its key and what people had written in it. The page is sung once as it was saved, apart from edits made after the call, and even if it clashes with them.
 - The current verse and the 50 before it can be shown or saved.
 - A title is 1 to 60 characters, and can be used only once.
 - Two titles are the same if they differ only in case, in whether an accent was typed as part of its letter or after it, or in spacing. Accents themselves count. The refusal names the lowest such page.

@@ -31,6 +31,8 @@ A note is its shape, its syllable and its pitch. The song starts in C major, who
 
 Everything that changes the music takes effect together, when the next verse begins.
 
+While someone sits in a section, its stand-in's notes stay as they are, so that the singer keeps the line that they know. The exception is a note that *clashes* with a person's on the same beat, by being 1, 2, 6, 10 or 11 semitones from it, ignoring octaves. That one is chosen afresh when the verse begins, and `show next` has the old note until then. The first verse after a `call` keeps its clashes.
+
 | Type | To |
 |-|-|
 | `join alto`, `leave` | take over treble, alto, tenor or bass, or stand aside |
@@ -71,7 +73,7 @@ Shapes let a tune read the same in any key. A major scale is *fa sol la fa sol l
 
 `write` takes pitches as the draft's key spells them, so in G major it takes `F#4`, and refuses `F4` and `Gb4`. `show next` names that key.
 
-Stand-ins sing the key's notes, and prefer to begin and end on its own chord. They always end on it if every note that they must leave alone on the last beat is in it. The bass then chooses the key note, and in a minor key none of them chooses the third. They leave an occupied section's notes alone, so a seated bass may want to rewrite its last note when major becomes minor.
+Stand-ins sing the key's notes, and prefer to begin and end on its own chord. They always end on it if every note that they must leave alone on the last beat is in it. The bass then chooses the key note, and in a minor key none of them chooses the third. They leave an occupied section's notes alone unless they clash with a person's, so a seated bass may want to rewrite its last note when major becomes minor.
 
 ## Octaves
 If a part lies too high or too low, `octave down` or `octave up` moves all of it, and can be repeated. Each note keeps its beat and its syllable, and rests and gaps stay. A move that would take a person's note beyond C0 to B8 is refused.
@@ -95,7 +97,7 @@ Two gaps apply to all of these rules, and both are only tested:
 - A `write` or a `clear` that's refused leaves the song as it was.
 - A seated singer can always `clear`, or write rests, gaps and exact pitches of the key that fit in the verse. That a `write` with syllables is accepted is only tested.
 - `call` makes the draft exactly the page, in the page's key, and leaves nothing of the tune before it.
-- In an occupied section, or in the first verse after a `call`, stand-ins only fill gaps and replace any stand-in's note that's out of range. (Only a page saved under other ranges could have one.) That they choose an empty section's notes afresh in other verses is only tested.
+- In the first verse after a `call`, stand-ins only fill gaps and replace any stand-in's note that's out of range. (Only a page saved under other ranges could have one.) In other verses, the only other note that they may replace in an occupied section is a stand-in's that clashes with a person's. That they do choose those afresh, and all of an empty section's, is only tested.
 - No command changes the verse that's being sung. It moves on one beat at a time, and is replaced only after its last.
 - Each beat goes to the end of every listener's outbox, as the same line, unless they've been cut off for falling behind.
 - A visitor is a listener from when they come in, and only their own `hush` or `listen` changes that.
@@ -137,7 +139,7 @@ Two gaps apply to all of these rules, and both are only tested:
 - That each of the 22 keys has the right scale, syllables and height, and that its scores fit in 80 columns.
 - That a page from before there were keys opens in C major, with the same notes.
 - That the 50 verses before this one are remembered.
-- That stand-ins follow the room's preferences, and don't clash with a lone tune, in any key. That they prefer to begin on the key's chord.
+- That stand-ins follow the room's preferences, and don't clash with a lone tune, in any key. That outside a called page they clash with a person only where people's own notes clash. That they prefer to begin on the key's chord.
 - That a title that's taken is refused with the lowest page that has it, and that an older songbook with blank or matching titles still opens.
 - That a save with a free title is accepted, and survives a crash or a power failure once it's announced.
 

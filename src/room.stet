@@ -160,11 +160,14 @@ pub fn Room.sing_beat(edit self, edit tx: Tx) {
     @past_verses.get(old @song.verse.number) == old @song.verse
   }
 
-  // Stand-ins change nothing in a section where someone sits, or in a page that's been called.
+  // Stand-ins change nothing in a page that's been called. In a section where someone sits, they
+  // change only their own notes that clash with a person's.
   claim every section: Section {
     is_occupied = any visitor in @company.visitors { visitor.seat == section }
-    if old @song.is_on_last_beat() and (is_occupied or old @song.is_called) {
+    if old @song.is_on_last_beat() and old @song.is_called {
       stand_ins.keeps_supplied(old @song.draft, @song.verse.chords, @song.verse.key, section)
+    } else if old @song.is_on_last_beat() and is_occupied {
+      stand_ins.keeps_unless_clashing(old @song.draft, @song.verse.chords, @song.verse.key, section)
     }
   }
 

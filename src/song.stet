@@ -367,7 +367,8 @@ pub fn Song.call(edit self, chords: [Chord], key: Key) {
   @is_called = true
 }
 
-// Moves on by a beat. Stand-ins keep out of the sections that are `occupied`, except to fill gaps.
+// Moves on by a beat. Stand-ins keep out of the sections that are `occupied`, except to fill gaps
+// and to replace their own notes that clash with a person's.
 pub fn Song.advance(edit self, occupied: Parts<Bool>, liked: Taste) {
   // The next verse has all that people wrote, and it stays in the draft for the verses after that.
   claim if old @is_on_last_beat() {
@@ -384,16 +385,25 @@ pub fn Song.advance(edit self, occupied: Parts<Bool>, liked: Taste) {
   claim @is_called == (old @is_called and not old @is_on_last_beat())
   claim if old @is_on_last_beat() { is_draft_of(@draft, @verse.chords) }
 
-  // Stand-ins change nothing in an occupied section, or in a page that's been called.
+  // Stand-ins change nothing in a page that's been called, and in an occupied section only their
+  // own notes that clash with a person's.
   claim every section: Section {
-    if old @is_on_last_beat() and (occupied.at(section) or old @is_called) {
+    if old @is_on_last_beat() and old @is_called {
       stand_ins.keeps_supplied(old @draft, @verse.chords, @verse.key, section)
+    } else if old @is_on_last_beat() and occupied.at(section) {
+      stand_ins.keeps_unless_clashing(old @draft, @verse.chords, @verse.key, section)
     }
   }
 
   claim if old @is_on_last_beat() {
     left_alone = score.parts_by(section => old @is_called or occupied.at(section))
-    stand_ins.ends_at_home(old @draft, @verse.chords, @verse.key, left_alone)
+    given = if old @is_called {
+      old @draft
+    } else {
+      stand_ins.without_clashes(old @draft, @verse.key)
+    }
+
+    stand_ins.ends_at_home(given, @verse.chords, @verse.key, left_alone)
   }
 
   if not @is_on_last_beat() {
@@ -403,6 +413,7 @@ pub fn Song.advance(edit self, occupied: Parts<Bool>, liked: Taste) {
 
   number = @verse.number + 1
   held = score.parts_by(section => @is_called or occupied.at(section))
+  if not @is_called { @draft = stand_ins.without_clashes(@draft, @draft_key) }
   chords = stand_ins.harmonize(@draft, @draft_key, held, liked, seed: number)
   @draft = chords.map(score.sketch_of)
   @verse = Verse { number, key: @draft_key, chords }

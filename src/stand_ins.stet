@@ -57,6 +57,30 @@ pub spec fn keeps_supplied(draft: [Sketch], chords: [Chord], key: Key, section: 
   }
 }
 
+// The section has a stand-in's note that's 1, 2, 6, 10 or 11 semitones from a person's on this
+// beat, ignoring octaves.
+spec fn clashes_with_a_person(sketch: Sketch, key: Key, section: Section) -> Bool {
+  sketch.at(section) is some(:supplied(sung)) and any other: Section {
+    sketch.at(other) is some(:written(own))
+      and (key.tone(sung).sound() - key.tone(own).sound()).abs() % 12 is 1 | 2 | 6 | 10 | 11
+  }
+}
+
+// This is like `keeps_supplied`, but a note that clashes with a person's may have been replaced.
+pub spec fn keeps_unless_clashing(
+  draft: [Sketch],
+  chords: [Chord],
+  key: Key,
+  section: Section,
+) -> Bool {
+  chords.size == draft.size and every beat in 0..draft.size {
+    if draft[beat].at(section) is some(:supplied(sung)) and section.has_in_range(key.tone(sung)) {
+      chords[beat].at(section) == :supplied(sung)
+        or clashes_with_a_person(draft[beat], key, section)
+    }
+  }
+}
+
 // The stand-in chooses this note, since there's none there that it has to leave alone.
 spec fn is_chosen(sketch: Sketch, key: Key, held: Parts<Bool>, section: Section) -> Bool {
   match sketch.at(section) {
@@ -92,6 +116,33 @@ pub spec fn ends_at_home(draft: [Sketch], chords: [Chord], key: Key, held: Parts
   sketch = draft.last() else return true
   chord = chords.last() else return false
   every section: Section { is_fit_ending(chord.at(section), sketch, key, held, section) }
+}
+
+// Leaves a gap in place of each stand-in's note that clashes with a person's.
+pub fn without_clashes(draft: [Sketch], key: Key) -> List<Sketch> {
+  claim result.size == draft.size and every beat in 0..draft.size {
+    every section: Section {
+      result[beat].at(section)
+        == if clashes_with_a_person(draft[beat], key, section) {
+          none
+        } else {
+          draft[beat].at(section)
+        }
+    }
+  }
+
+  draft.map(sketch => score.parts_by(section => {
+    if must_give_way(sketch, key, section) { none } else { sketch.at(section) }
+  }))
+}
+
+fn must_give_way(sketch: Sketch, key: Key, section: Section) -> Bool {
+  claim result == clashes_with_a_person(sketch, key, section)
+
+  some(:supplied(sung)) = sketch.at(section) else return false
+  Section.all.any(
+    other => sketch.at(other) is some(:written(own)) and taste.is_clash(key, sung, own)
+  )
 }
 
 // Completes a draft. In a section that's `held`, earlier stand-in notes stay too, and only the gaps
