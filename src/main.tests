@@ -336,17 +336,24 @@ test "a hushed visitor is told only of each new verse" {
   })
 }
 
-test "the room remembers the fifty verses before this one" {
+test "the room remembers the thousand verses before this one" {
   with_server(() => {
     sit("ann", "tenor")
     _ = say("ann", "hush")
     _ = say("ann", "beats 4")
     expect say("ann", "show 2") == ["! The room remembers verses 1 to 1."]
+    first = say("ann", "show")
     _ = hear_until("ann", "Verse 2,")
     second = say("ann", "show")
-    for number in 3..=52 { _ = hear_until("ann", "Verse {number},") }
+    for number in 3..=1001 { _ = hear_until("ann", "Verse {number},") }
+    expect say("ann", "show 1") == first and say("ann", "save 1 Mine") == saved_as("Mine", 1)
+    expect say("ann", "page 1")[1..] == first[1..]
+
+    _ = hear_until("ann", "Verse 1002,")
     expect say("ann", "show 2") == second
-    expect say("ann", "show 1") == ["! The room remembers verses 2 to 52."]
+    for line in ["show 1", "save 1 Other"] {
+      expect say("ann", line) == ["! The room remembers verses 2 to 1002."]
+    }
   })
 }
 
