@@ -3,6 +3,7 @@ import ./refusal { Refusal }
 import ./score { Parts, Section }
 import ./taste { Liking, Quality, Taste }
 
+pub const max_visitors = 256
 pub const max_name_size = 16
 
 // Everyone sees a name, so it can't hold anything that would pass for the server's own words.

@@ -15,6 +15,10 @@ import ./stand_ins
 
 const verses_remembered = 50
 
+// Even at the back of a full room's line, a singer's first turn ends before the verse in which they
+// sat down is forgotten.
+claim company.max_visitors * rota.verses_per_turn + 1 <= verses_remembered
+
 pub shared port Shared = SharedState<Room>
 
 pub type Room {
@@ -51,6 +55,15 @@ pub type Room {
     every number: Int {
       if @past_verses.get(number) is some(past) {
         past == old @song.verse or (old @past_verses).get(number) == past
+      }
+    }
+  }
+
+  // No verse is forgotten early.
+  claim every method {
+    every number in @song.verse.number - verses_remembered..@song.verse.number {
+      if number == old @song.verse.number or (old @past_verses).has(number) {
+        @past_verses.has(number)
       }
     }
   }

@@ -412,6 +412,29 @@ test "a page that's called, and then edited or resized, keeps the rest of its no
   check_against_model([:finish_verse, :call(:ann), change])
 }
 
+test "a singer can save every verse since they sat down, all through their first turn to lead" {
+  ahead = each(0, 18, company.max_visitors - 1)
+  var room = Room { song: Song() }, tx = Tx.for_test()
+  for name in List.filled_by(ahead, index => "v{index}") + ["ann"] {
+    room.arrive(edit tx, name)
+    room.answer(edit tx, name, :join(:alto))
+    room.answer(edit tx, name, :hush)
+  }
+
+  room.song.resize(4)
+  var sung: List<Verse> = [room.song.verse], verses_led = 0
+  while verses_led < rota.verses_per_turn {
+    room.sing_beat(edit tx)
+    if room.song.beat != 0 { continue }
+    sung.push(room.song.verse)
+    if room.rota.leader() != "ann" { continue }
+    verses_led += 1
+    for verse in sung {
+      expect room.page_to_save("ann", verse.number, "Mine").chords == verse.chords
+    }
+  }
+}
+
 // Returns the columns, counted in characters, at which one of `starts` begins.
 fn columns_of(line: Str, starts: [Text]) -> List<Int> {
   offsets = List.filled_by(line.size, at => at)

@@ -10,7 +10,7 @@ import server/rate
 import server/rules
 import server/saved_state
 import ./commands
-import ./company { Name }
+import ./company { Name, max_visitors }
 import ./display
 import ./outboxes
 import ./pace
@@ -20,7 +20,6 @@ import ./score
 import ./songbook { database, Title }
 
 const max_line_size = 512
-const max_visitors = 256
 
 // Pages are never removed, so this keeps one address from filling the songbook in an afternoon.
 const saves = rate.Rate { name: "saves", n: 60, per: 1h }
