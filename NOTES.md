@@ -21,6 +21,7 @@
 14. Moving my part by an octave changes no other part of the draft, no verse that has begun, and no page.
 15. When a part is moved by an octave, people's notes keep their beats and syllables, and moving it back gives their pitches back exactly.
 16. Nobody's typing costs me a beat or my place in the room, if my link carries 128 kbit/s.
+17. If I stay seated, every verse sung since I sat down is still remembered during my first turn to lead.
 
 ## Other rules
 - A name is 1 to 16 letters (a to z) or digits, in lower case, and is held only while its visitor is connected. A first line that isn't a name closes the connection, and so does a minute's silence before it.
@@ -41,7 +42,7 @@
 - A new singer joins the back of the line to lead, and keeps their place if they change section. If the leader stands aside or goes, the next in line leads at once, for the rest of that verse and three more.
 - Beats that `beats` cuts off come back if the verse is lengthened again, but not after a `call`. In a section that has been cleared since, they come back as gaps. `write` can't reach them while they're cut off. Stand-ins fill any beats that are new.
 - `call` replaces the whole draft, including its key and what people had written in it. The page is sung once as it was saved, apart from edits made after the call, and even if it clashes with them.
-- The current verse and the 50 before it can be shown or saved.
+- The current verse and the 1,000 before it can be shown or saved.
 - A title is 1 to 60 characters, and can be used only once.
 - Two titles are the same if they differ only in case, in whether an accent was typed as part of its letter or after it, or in spacing. Accents themselves count. The refusal names the lowest such page.
 - For that, every kind of space is an ordinary one, including the zero-width U+200B and U+FEFF. A run of them is one, and those at either end don't count. "Straße" is the same as "STRASSE". Turkish capitals count as well as the usual ones, so "SIK" is the same as both "sık" and "sik", though those two differ.

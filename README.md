@@ -41,7 +41,7 @@ While someone sits in a section, its stand-in's notes stay as they are, so that 
 | `octave up`, `octave down` | move your whole part by an octave, including any beats that `beats` has cut off |
 | `prefer open 9` | ask for full chords (0), or bare fifths and octaves (10) |
 | `prefer steps 2` | ask for bold leaps (0), or singable steps (10) |
-| `show`, `show 1`, `show next` | see this verse, a recent one, or the draft of the next |
+| `show`, `show 1`, `show next` | see this verse, one of the 1,000 before it, or the draft of the next |
 | `hush`, `listen` | stop the beats while you type, and start them again |
 | `book`, `book 21`, `page 1` | list the songbook's newest pages or those from 21 on, or read one |
 | `who`, `help`, `quit` | see the square, see the commands, or go home |
@@ -121,6 +121,7 @@ Two gaps apply to all of these rules, and both are only tested:
 - The line to lead holds exactly those who are seated, and nobody can unseat someone else.
 - Nothing puts off a waiting singer's turn, and each new verse brings it closer.
 - A leader keeps the lead for three whole verses, unless they stand aside or go. Nobody else can cut that short.
+- The 1,000 verses before this one are remembered as they were sung. That's more than 256 singers take to lead in turn.
 - The leader can always `call` a page of the songbook or change the number of beats, and nobody else can.
 
 **The songbook.** These assume that the store's library works as its authors say.
@@ -138,7 +139,7 @@ Two gaps apply to all of these rules, and both are only tested:
 - That a listener who reads 16,000 bytes a second hears each beat within 3 seconds, in floods of each kind of command from up to 254 addresses, and that short commands don't wait for long ones.
 - That each of the 22 keys has the right scale, syllables and height, and that its scores fit in 80 columns.
 - That a page from before there were keys opens in C major, with the same notes.
-- That the 50 verses before this one are remembered.
+- That the room holds no more than 256, and that the last of them to sit down can save every verse since, all through their first turn.
 - That stand-ins follow the room's preferences, and don't clash with a lone tune, in any key. That outside a called page they clash with a person only where people's own notes clash. That they prefer to begin on the key's chord.
 - That a title that's taken is refused with the lowest page that has it, and that an older songbook with blank or matching titles still opens.
 - That a save with a free title is accepted, and survives a crash or a power failure once it's announced.

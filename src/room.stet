@@ -13,7 +13,7 @@ import ./song { Song, Verse }
 import ./songbook { Page, Title }
 import ./stand_ins
 
-const verses_remembered = 50
+const verses_remembered = 1000
 
 // Even at the back of a full room's line, a singer's first turn ends before the verse in which they
 // sat down is forgotten.
@@ -61,8 +61,9 @@ pub type Room {
 
   // No verse is forgotten early.
   claim every method {
-    every number in @song.verse.number - verses_remembered..@song.verse.number {
-      if number == old @song.verse.number or (old @past_verses).has(number) {
+    every number: Int {
+      was_known = number == old @song.verse.number or (old @past_verses).has(number)
+      if was_known and 1 <= @song.verse.number - number <= verses_remembered {
         @past_verses.has(number)
       }
     }
