@@ -1201,6 +1201,34 @@ test "a stand-in's note that an octave would take out of its range is a gap, fil
   })
 }
 
+test "everyone is told how many new gaps a move leaves, counting beats that are cut off" {
+  with_server(() => {
+    sit("ann", "bass")
+    enter("bo")
+    lead(["beats 4"])
+    _ = receive("bo")
+    moved = "* ann moves the next verse's bass"
+    up = ["{moved} up an octave. That leaves 12 new gaps, where the stand-in can't reach."]
+    expect say("ann", "octave up") == up and receive("bo") == up
+    down = ["{moved} down an octave."]
+    expect say("ann", "octave down") == down and receive("bo") == down
+  })
+}
+
+test "a move that leaves one new gap says so, and a change of key doesn't" {
+  with_server(() => {
+    sit("ann", "bass")
+    lead(["write 4 D3 D3 F3 G3 A3 G3 A3 G3 G3 A3 A3"])
+    moved = "* ann moves the next verse's bass up an octave."
+    expect say("ann", "octave up")
+      == ["{moved} That leaves 1 new gap, where the stand-in can't reach."]
+    expect drafted(:bass).find("?") == 14
+
+    expect say("ann", "key F major") == ["* ann pitches the next verse in F major."]
+    expect drafted(:bass)[0] == "?"
+  })
+}
+
 test "moving a part of a called page leaves its other parts, and the page itself, as saved" {
   with_server(() => {
     sit("ann", "tenor")
