@@ -241,8 +241,23 @@ fn act(edit room: Room, edit model: Model, event: Event) {
       for beat in 0..song.max_beats { model.put(section, beat, none) }
     }
     :shift_part(person, shift) => {
+      notes_before = model.fixed.size
       is_allowed = model.seats.has(person) and model.shift_part(model.seats[person], shift)
       expect room.accepts(person, :shift_part(shift)) == is_allowed
+      if not is_allowed { return }
+
+      // Everyone is told of each note that's been lost.
+      part = "the next verse's {model.seats[person].name}"
+      loss = match notes_before - model.fixed.size {
+        0 => ""
+        1 => " That leaves 1 new gap, where the stand-in can't reach."
+        lost => " That leaves {lost} new gaps, where the stand-in can't reach."
+      }
+
+      for hearer in Person.all {
+        expect room.outboxes.collect(hearer.name).text
+          == "* {person.name} moves {part} {shift.name} an octave.{loss}\n"
+      }
     }
     :resize(person, beats) => {
       expect room.accepts(person, :resize(beats)) == model.leads(person)
