@@ -2,7 +2,6 @@
 
 ## Open question
 - Does rule 16 cover my own typing? The ticket's details say "whatever the others type", so replies that go to one visitor aren't slowed. Someone on a slow link who asks for scores faster than it carries them still delays their own beats.
-- What should `octave` do with a stand-in's note that would leave its section's range? The ticket moves the whole part and keeps such a note in lower case, but rule 2 says that it can't be sung there. Rule 2 wins: the note becomes a gap, as it does in a change of key, and the stand-in fills it within its range. So on those beats it isn't the same line, and that's usually most of a part that nobody has written. The other choices are to refuse the move, or to make those notes the singer's own, in capitals.
 
 ## Rules that must always hold
 1. All four parts always have the same number of beats.
@@ -36,7 +35,7 @@
 - On the last beat, if every note that stand-ins must leave alone is in the key's chord, so is every note that they choose. The bass then chooses the key note, and in a minor key none chooses the third. A rest doesn't stop that. The notes that they must leave alone include earlier stand-ins' in a called page, and those in an occupied section that don't clash with a person's, so a seated bass keeps its last C when C major becomes A minor.
 - Only the leader changes the key, which lasts until the next `key` or `call`. A `key` that names none of the 22 is told how to type it, whoever leads.
 - A change of key moves every note of the draft, cut-off beats too, by the new key's height less the old one's. A stand-in's note that would leave its range becomes a gap, and going back doesn't restore it. If a person's would leave C0 to B8, nothing changes.
-- `octave` moves every note of the singer's section in the draft, whoever wrote it, cut-off beats too. A stand-in's note that would leave its range becomes a gap, and moving back doesn't restore it. If a person's would leave C0 to B8, nothing changes. Any other `octave` than `up` or `down` is told how to type it, seated or not.
+- `octave` moves every note of the singer's section in the draft, whoever wrote it, cut-off beats too. A stand-in's note that would leave its range becomes a gap, and moving back doesn't restore it. The announcement counts those new gaps, cut-off beats too, though `key`'s doesn't. If a person's would leave C0 to B8, nothing changes. Any other `octave` than `up` or `down` is told how to type it, seated or not.
 - A `write` is read in the draft's key, and is refused for its first pitch that the key doesn't spell that way, such as Cb4 in any key. That's checked after the singer's seat, and before whether the notes fit the scale or the verse.
 - The room's preference is the rounded average of those present who have stated one, seated or not. It's 7 if nobody has.
 - A new singer joins the back of the line to lead, and keeps their place if they change section. If the leader stands aside or goes, the next in line leads at once, for the rest of that verse and three more.

@@ -78,7 +78,7 @@ Stand-ins sing the key's notes, and prefer to begin and end on its own chord. Th
 ## Octaves
 If a part lies too high or too low, `octave down` or `octave up` moves all of it, and can be repeated. Each note keeps its beat and its syllable, and rests and gaps stay. A move that would take a person's note beyond C0 to B8 is refused.
 
-People's notes can leave the section's range, but a stand-in's can't. One that would leave it becomes a gap, as in a change of key, and moving back doesn't restore it. The ranges are less than an octave and a half wide, so that's usually most of a part that nobody has written. To keep a stand-in's line whole, `write` its notes as your own first.
+People's notes can leave the section's range, but a stand-in's can't. One that would leave it becomes a gap, as in a change of key, and moving back doesn't restore it. Everyone is told how many new gaps the move leaves. The ranges are less than an octave and a half wide, so that's usually most of a part that nobody has written. To keep a stand-in's line whole, `write` its notes as your own first.
 
 ## What's proved
 The proofs start at a command that has already been read. They stop at the songbook's store, and at each visitor's *outbox*, which holds the lines that are waiting to be sent to them. The *draft* is the next verse so far, as `show next` gives it.
@@ -137,6 +137,7 @@ Two gaps apply to all of these rules, and both are only tested:
 - That announcements reach everyone, and that outboxes are sent whole and in order. The tests include a full room of 256, a visitor who stops reading, a save on a slow disk, and a flood from 200 addresses.
 - That a flood is slowed to the limits in NOTES.md, and that others are still heard during it.
 - That a listener who reads 16,000 bytes a second hears each beat within 3 seconds, in floods of each kind of command from up to 254 addresses, and that short commands don't wait for long ones.
+- That `octave` announces the right number of new gaps.
 - That each of the 22 keys has the right scale, syllables and height, and that its scores fit in 80 columns.
 - That a page from before there were keys opens in C major, with the same notes.
 - That the room holds no more than 256, and that the last of them to sit down can save every verse since, all through their first turn.

@@ -74,6 +74,12 @@ pub fn notes_text(notes: [Note?], key: Key) -> Text {
   notes.map(note => "{note_text(note, key).trim()}").join("  ")
 }
 
+// This goes on the end of another sentence.
+pub fn new_gaps_text(count: Int) -> Text {
+  if count == 0 { return "" }
+  " That leaves {count.with_noun("new gap", "new gaps")}, where the stand-in can't reach."
+}
+
 pub fn taste_text(liked: Taste) -> Text {
   "The room prefers open {liked.open}, steps {liked.steps}."
 }

@@ -424,9 +424,11 @@ pub fn Room.answer(edit self, edit tx: Tx, name: Name, request: Request) {
     }
     :shift_part(shift) => {
       section = @company.seat_of(name)
+      gaps_before = @song.gaps_in(section)
       @song.shift_part(section, shift)
       part = "the next verse's {section.name}"
-      @outboxes.tell_everyone(edit tx, "* {name} moves {part} {shift.name} an octave.")
+      loss = display.new_gaps_text(@song.gaps_in(section) - gaps_before)
+      @outboxes.tell_everyone(edit tx, "* {name} moves {part} {shift.name} an octave.{loss}")
     }
     :prefer(quality, liking) => {
       @company.prefer(name, quality, liking)

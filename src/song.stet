@@ -246,6 +246,11 @@ pub fn Song.drafted_pitch(self, section: Section, beat: Int) -> Pitch? {
   (try (try @draft.get(beat)).at(section)).pitch()
 }
 
+// This counts beats that are cut off too.
+pub fn Song.gaps_in(self, section: Section) -> Int {
+  (@draft + @cut_beats).count(sketch => sketch.at(section) is none)
+}
+
 // Puts notes in one section of the draft, from beat `first` on. A none leaves a gap for the
 // stand-in.
 pub fn Song.write(edit self, section: Section, first: Size, notes: [Note?]) {
