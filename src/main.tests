@@ -11,7 +11,10 @@ import ./taste
 
 with scenarios
 
-const greeting = "This is the Hollow Square. What's your name?"
+const greeting = """
+  This is the Hollow Square. A name is 1 to 16 letters (a to z) or digits.
+  What's your name?
+  """
 
 // The beats are slow, so that a test can say a good deal within one verse.
 const beat_length = 5s
@@ -92,7 +95,7 @@ fn natural_named(word: Str) -> pitch.Pitch? {
 
 test "visitors see each other come and go, and a name is free again afterward" {
   with_server(() => {
-    expect receive("ann") == [greeting]
+    expect receive("ann").join("\n") == greeting
     enter("ann")
     expect say("second", "Ann") == ["! Someone here has that name. Try another."]
     expect say("second", " Bo\r")[0].starts_with("Welcome, bo.")
@@ -123,6 +126,16 @@ test "a first line that isn't a name closes the connection, but a later slip doe
     expect say("ann", "hlep") == ["! That isn't a command. Type help to see them."]
     expect say("ann", "") == []
     expect say("ann", "x".repeat(513)) == ["! That line is too long."]
+  })
+}
+
+test "a newcomer reads the rule for names before typing one" {
+  with_server(() => {
+    for connection in ["first", "second"] { expect receive(connection).join("\n") == greeting }
+    expect exchange("first", "Ann\n")[0].starts_with("Welcome, ann.")
+    reply = write_bytes("second", "{each("Mary Ann", "José")}\n", 1s)
+    expect lines_of(reply) == ["! A name is 1 to 16 letters (a to z) or digits."]
+    expect reply.is_closed()
   })
 }
 
