@@ -139,6 +139,32 @@ test "a newcomer reads the rule for names before typing one" {
   })
 }
 
+table NamePart | typed: Str | fits_the_rule: Bool {
+  small        | "a"        | true
+  capital      | "Z"        | true
+  digit        | "0"        | true
+  several      | "Hallelu"  | true
+  accented     | "é"        | false
+  spaced       | "y A"      | false
+  hyphen       | "-"        | false
+}
+
+type NameParts = List<NamePart> where it.size <= 6
+
+test "a newcomer is turned away only by a rule that they were told first" (parts: NameParts) {
+  name = parts.map(part => part.typed).join("")
+  with_server(() => {
+    told = receive("newcomer").join("\n")
+    reply = write_bytes("newcomer", "{name}\n", 1s)
+    answer = lines_of(reply)[0]
+    if 1 <= name.size <= 16 and parts.all(part => part.fits_the_rule) {
+      expect answer.starts_with("Welcome, {name.lower_ascii()}.") and not reply.is_closed()
+    } else {
+      expect answer.strip_prefix("! ") is some(rule) and told.contains(rule) and reply.is_closed()
+    }
+  })
+}
+
 test "a visitor may listen in silence, and doesn't hold up a shutdown" {
   with_server(() => {
     enter("ann")
