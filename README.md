@@ -12,7 +12,7 @@ The songbook can fill up. It holds 10,000 pages and nobody can take one out, so 
 A songbook from before there were keys opens as it is, with its pages in C major. Once a new page has been saved in it, a release without keys may refuse to start on it, so copy the folder first if you might go back.
 
 ## Singing
-Connect with any line-by-line client that shows UTF-8, such as `nc 127.0.0.1 7040`, and type a name. Each beat arrives as a line:
+Connect with any line-by-line client that shows UTF-8, such as `nc 127.0.0.1 7040`, and type a name of 1 to 16 letters (a to z) or digits, as the greeting asks. Each beat arrives as a line:
 
     ~ Verse 2, 16 beats in C major
             treble      alto        tenor       bass

@@ -137,11 +137,12 @@ fn must_wait(edit connection: listener.Connection) -> Bool {
 // Asks until the visitor gives a name that's free. A line that isn't a name at all ends the
 // connection, since the client may be speaking some other protocol.
 fn admit(edit connection: listener.Connection) -> Presence? {
-  connection.send("This is the Hollow Square. What's your name?\n")
+  rule = "A name is 1 to {company.max_name_size} letters (a to z) or digits."
+  connection.send("This is the Hollow Square. {rule}\nWhat's your name?\n")
   loop {
     connection.mark_idle()
     name = commands.parse_name(connection.read_line(max_line_size)) else {
-      connection.send("! A name is 1 to {company.max_name_size} letters (a to z) or digits.\n")
+      connection.send("! {rule}\n")
       return none
     }
 
