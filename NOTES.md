@@ -28,7 +28,7 @@
 - A person's notes outlast their visit. They stay until another person changes them, and the stand-in sings only the other beats.
 - A seated singer's unwritten beats stay as the stand-in last sang them, unless they clash with a person's note. That person can be in any section, or have gone home. A clash between two stand-ins' notes changes neither, and nor does one on a beat that's cut off.
 - If people's own notes clash, the stand-in's new note may have to clash too, and is then chosen afresh in each verse.
-- A syllable that has no earlier note in its `write`, and replaces none, is placed by the middle of the section's range. Of two that are equally near, the lower is taken.
+- A syllable that has no earlier note in its `write`, and replaces none, is placed by the middle of the section's range.
 - Ranges bind only stand-ins, and people can write from C0 to B8. The stand-ins' ranges are treble D4-G5, alto G3-C5, tenor D3-G4 and bass G2-C4. They go by sound, so G#5 and Db4 are outside the treble's.
 - The opening tune counts as written by a person.
 - Stand-ins vary their parts from verse to verse, and prefer to begin and end on the key's own chord.

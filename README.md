@@ -31,6 +31,8 @@ A note is its shape, its syllable and its pitch. The song starts in C major, who
 
 Everything that changes the music takes effect together, when the next verse begins.
 
+The nearest syllable is counted in letters, as on a staff, and not in semitones. Of two that are equally near, the lower is taken. So `write 1 A4 fa` gives F4, though C5 is as many letters away and sounds closer.
+
 While someone sits in a section, its stand-in's notes stay as they are, so that the singer keeps the line that they know. The exception is a note that *clashes* with a person's on the same beat, by being 1, 2, 6, 10 or 11 semitones from it, ignoring octaves. That one is chosen afresh when the verse begins, and `show next` has the old note until then. The first verse after a `call` keeps its clashes.
 
 | Type | To |

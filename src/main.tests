@@ -447,6 +447,13 @@ test "the first syllable is placed by the note that it replaces, even after a re
   })
 }
 
+test "the nearest syllable is counted in letters, as on a staff" {
+  with_server(() => {
+    sit("ann", "tenor")
+    expect say("ann", "write 1 A4 fa")[0].ends_with("■LA  A4  ◣FA  F4")
+  })
+}
+
 test "clearing the tune has the stand-in make up another" {
   with_server(() => {
     sit("ann", "tenor")
