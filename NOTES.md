@@ -1,6 +1,7 @@
 # Notes
 
-## Open question
+## Open questions
+- Which commands are "short", and so wait no longer in a flood than the pace of lines makes them? Here it's any whose announcement is at most 160 bytes, since 80 of those a second still fit a slow link. That leaves out a `write` of 9 notes or more. One of 16 waits about a second behind 200 visitors who write whole parts, but about 15 seconds if a full room floods with shorter writes too.
 - Does rule 16 cover my own typing? The ticket's details say "whatever the others type", so replies that go to one visitor aren't slowed. Someone on a slow link who asks for scores faster than it carries them still delays their own beats.
 
 ## Rules that must always hold
