@@ -28,6 +28,7 @@
 - A section can have many singers. Of two writes to one beat, the later wins.
 - A person's notes outlast their visit. They stay until another person changes them, and the stand-in sings only the other beats.
 - A seated singer's unwritten beats stay as the stand-in last sang them, unless they clash with a person's note. That person can be in any section, or have gone home. A clash between two stand-ins' notes changes neither, and nor does one on a beat that's cut off.
+- Rule 2 comes before rule 3, so a stand-in's note that would be out of its range is replaced even if it doesn't clash.
 - If people's own notes clash, the stand-in's new note may have to clash too, and is then chosen afresh in each verse.
 - A syllable that has no earlier note in its `write`, and replaces none, is placed by the middle of the section's range.
 - Ranges bind only stand-ins, and people can write from C0 to B8. The stand-ins' ranges are treble D4-G5, alto G3-C5, tenor D3-G4 and bass G2-C4. They go by sound, so G#5 and Db4 are outside the treble's.
