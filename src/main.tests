@@ -8,6 +8,13 @@ import ./keys
 import ./pitch
 import ./score
 import ./taste
+import ./scenes/client {
+  enter, exchange, hear_until, hear_verse, is_beat, lead, lines_of, longest_writes, receive,
+  saved_as, say, sit,
+}
+import ./scenes/reading {
+  drafted, gaps, is_stand_ins, natural_named, pitches_of, scored_for, sung_by,
+}
 
 with scenarios
 
@@ -28,67 +35,6 @@ fn with_server_on(files: [(Str, [u8])], beat: Duration = beat_length, scenario: 
     files: files,
     scenario,
   )
-}
-
-fn lines_of(reply: scenarios.Reply) -> List<Text> {
-  reply.bytes().utf8_lossy().lines().map(line => "{line}")
-}
-
-fn is_beat(line: Str) -> Bool { line.cut('.').0.to_u64() is not none }
-
-// Sends text on the named connection, which stays open, and returns what has arrived, except beats.
-fn exchange(connection: Str, text: Str) -> List<Text> {
-  lines_of(write_bytes(connection, text, 200ms)).filter(line => not is_beat(line))
-}
-
-fn receive(connection: Str) -> List<Text> { exchange(connection, "") }
-
-// Sends a line, and returns what's said after it.
-fn say(connection: Str, line: Str) -> List<Text> {
-  _ = receive(connection)
-  exchange(connection, "{line}\n")
-}
-
-fn enter(name: Str) { expect say(name, name)[0].starts_with("Welcome, {name}.") }
-
-fn sit(name: Str, section: Str) {
-  enter(name)
-  expect say(name, "join {section}")[0] == "* {name} joins the {section} section."
-}
-
-// Returns every line that arrives, up to the one that has `text`.
-fn hear_until(connection: Str, text: Str) -> List<Text> {
-  reply = write_bytes_until(connection, "", 10m, heard => heard.bytes().contains(text))
-  expect reply.bytes().contains(text)
-  lines_of(reply)
-}
-
-// Listens to the end of a verse, and returns its beats.
-fn hear_verse(connection: Str, number: Int, beats: Int = 16) -> List<Text> {
-  heard = hear_until(connection, "{number}.{beats.zero_pad(2)} ")
-  heard.filter(line => line.starts_with("{number}."))
-}
-
-// Returns what one section sings in the lines of some beats, as in "◣FA  C4".
-fn sung_by(section: score.Section, beats: [Text]) -> List<Text> {
-  beats.map(line => {
-    column =
-      line.pad_end(56).char_list()[8 + 12 * Int(section)..][..12].map(char => "{char}").join("")
-    "{column.trim()}"
-  })
-}
-
-// Returns one section's notes in the lines of a score.
-fn scored_for(section: score.Section, lines: [Text]) -> List<Text> {
-  lines.filter(line => line.starts_with(section.name)).flat_map(line => {
-    line.char_list()[8..].chunks(9).map(cell => "{cell.map(char => "{char}").join("").trim()}")
-  })
-}
-
-// Reads a pitch that has no sharp or flat.
-fn natural_named(word: Str) -> pitch.Pitch? {
-  tone = try pitch.from_name(word)
-  if tone.accidental is :natural { tone.pitch } else { none }
 }
 
 // ## Coming and going
@@ -181,9 +127,6 @@ test "a visitor may listen in silence, and doesn't hold up a shutdown" {
 // ## Floods
 
 // All of a scene's clients have one address, so test/flood.py does the flood from many.
-
-// No line makes a longer announcement than this one, which needs a verse of 64 beats in G major.
-fn longest_writes(count: Size) -> Text { "write 1{" F#4".repeat(64)}\n".repeat(count) }
 
 test "a flood is slowed down, and none of it is lost" {
   with_server(() => {
@@ -464,12 +407,6 @@ test "clearing the tune has the stand-in make up another" {
   })
 }
 
-fn gaps(count: Size) -> List<Text> { List.filled_by(count, _ => "?") }
-
-fn is_stand_ins(note: Str) -> Bool {
-  ["fa", "sol", "la", "mi"].any(syllable => note.contains(syllable))
-}
-
 test "clearing a part empties the beats that are cut off too" {
   with_server(() => {
     sit("ann", "tenor")
@@ -695,10 +632,6 @@ test "the leader saves a verse as it was sung, and it survives a power failure" 
   })
 }
 
-fn saved_as(title: Str, page: Int) -> List<Text> {
-  ["* ann saves verse 1 as \"{title}\", on page {page} of the songbook."]
-}
-
 test "a title needs a letter or a digit, in any script" {
   with_server(() => {
     sit("ann", "tenor")
@@ -920,18 +853,6 @@ test "one address can't save without end" {
 }
 
 // ## Keys
-
-// Has ann type each line, and checks that the room takes it.
-fn lead(lines: [Str]) {
-  for line in lines { expect say("ann", line)[0].starts_with("* ann ") }
-}
-
-// Returns just the pitches of some notes, as in "G3 F#3 - ?".
-fn pitches_of(notes: [Text]) -> Text {
-  notes.map(note => "{note.words().last() else panic("a note isn't blank")}").join(" ")
-}
-
-fn drafted(section: score.Section) -> List<Text> { scored_for(section, say("ann", "show next")) }
 
 test "a new key takes effect at the next verse, and lasts" {
   with_server(() => {
