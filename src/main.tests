@@ -9,7 +9,7 @@ import ./pitch
 import ./score
 import ./taste
 import ./scenes/client {
-  enter, exchange, hear_until, hear_verse, is_beat, lead, lines_of, longest_writes, receive,
+  enter, exchange, hear_until, hear_verse, is_beat, lines_of, longest_writes, perform, receive,
   saved_as, say, sit,
 }
 import ./scenes/reading {
@@ -179,7 +179,7 @@ test "visitors who are waiting to be heard still hear everything, in the same or
   with_server(() => {
     names = List.filled_by(30, index => "v{index}")
     for name in names { sit(name, "alto") }
-    for line in ["beats 64", "key G major"] { _ = say("v0", line) }
+    perform("v0", ["beats 64", "key G major"])
     _ = tasks.map(names, name => hear_until(name, "2.01 "))
 
     heard = tasks.map(names, name => {
@@ -203,7 +203,7 @@ test "visitors who are waiting to be heard still hear everything, in the same or
 test "a visitor who stops reading is cut off with no gap before it, and delays nobody" {
   with_server(() => {
     sit("ann", "tenor")
-    lead(["beats 64", "key G major"])
+    perform("ann", ["beats 64", "key G major"])
     enter("bo")
     _ = tasks.map(["ann", "bo"], name => hear_until(name, "1.02 "))
 
@@ -254,7 +254,7 @@ test "a minute of long writes costs a listener on a slow link no beat, and holds
   with_server_on([], 1s, () => {
     enter("ann")
     sit("bo", "bass")
-    _ = say("bo", "beats 64")
+    perform("bo", ["beats 64"])
     enter("cy")
     (heard, writes, _) = tasks.all(
       () => hear_on_slow_link("ann", "* bo leaves"),
@@ -281,7 +281,7 @@ test "a flood doesn't hold up a shutdown" {
   flood = each("prefer open 1\n".repeat(1000), longest_writes(100))
   with_server(() => {
     sit("ann", "tenor")
-    lead(["beats 64", "key G major"])
+    perform("ann", ["beats 64", "key G major"])
     _ = exchange("ann", flood)
     since = checkpoint()
     send_sigterm()
@@ -322,7 +322,7 @@ test "the room remembers the thousand verses before this one" {
   with_server(() => {
     sit("ann", "tenor")
     _ = say("ann", "hush")
-    _ = say("ann", "beats 4")
+    perform("ann", ["beats 4"])
     expect say("ann", "show 2") == ["! The room remembers verses 1 to 1."]
     first = say("ann", "show")
     _ = hear_until("ann", "Verse 2,")
@@ -385,7 +385,7 @@ test "a newcomer takes over a part as it stands, and what they write outlasts th
 test "the first syllable is placed by the note that it replaces, even after a rest or a gap" {
   with_server(() => {
     sit("ann", "tenor")
-    _ = say("ann", "write 4 C2 C6")
+    perform("ann", ["write 4 C2 C6"])
     expect say("ann", "write 4 {each("-", "?")} sol")[0].ends_with("●SOL D6")
   })
 }
@@ -411,7 +411,7 @@ test "clearing a part empties the beats that are cut off too" {
   with_server(() => {
     sit("ann", "tenor")
     before = say("ann", "show next")
-    for line in ["beats 4", "clear", "beats 16"] { _ = say("ann", line) }
+    perform("ann", ["beats 4", "clear", "beats 16"])
     after = say("ann", "show next")
     for section in score.Section.all {
       expect scored_for(section, after)
@@ -430,12 +430,12 @@ test "cleared beats come back as gaps verses later, and the other parts keep the
   with_server(() => {
     sit("ann", "tenor")
     sit("bo", "bass")
-    _ = say("bo", "write 9 C3 G2")
-    for line in ["beats 4", "clear", "write 1 E4"] { _ = say("ann", line) }
+    perform("bo", ["write 9 C3 G2"])
+    perform("ann", ["beats 4", "clear", "write 1 E4"])
     expect say("ann", "write 5 E4") == ["! That runs past the end. The next verse has 4 beats."]
     _ = hear_verse("ann", 3, beats: 4)
 
-    _ = say("ann", "beats 16")
+    perform("ann", ["beats 16"])
     draft = say("ann", "show next")
     tenor = scored_for(:tenor, draft)
     expect tenor[0] == "■LA  E4" and tenor[1..4].all(note => is_stand_ins(note))
@@ -449,9 +449,9 @@ test "a singer who doesn't lead clears their whole part, and leaves the tune" {
     sit("ann", "tenor")
     sit("bo", "alto")
     tune = scored_for(:tenor, say("ann", "show"))
-    _ = say("ann", "beats 4")
+    perform("ann", ["beats 4"])
     expect say("bo", "clear") == ["* bo clears the alto for the next verse."]
-    _ = say("ann", "beats 16")
+    perform("ann", ["beats 16"])
     draft = say("ann", "show next")
     expect scored_for(:alto, draft) == gaps(16)
     expect tune.size == 16 and scored_for(:tenor, draft) == tune
@@ -468,7 +468,7 @@ test "a write that's refused says why, and changes nothing" {
 
     expect say("ann", "join soprano")
       == ["! Try it like this: join alto (or treble, tenor or bass)"]
-    _ = say("ann", "join alto")
+    perform("ann", ["join alto"])
     for line in ["write 16 fa fa", "write 17 fa", "write 72057594037927936 fa"] {
       expect say("ann", line) == ["! That runs past the end. The next verse has 16 beats."]
     }
@@ -530,10 +530,10 @@ test "the stand-ins follow the room's preference from the next verse" {
   with_server(() => {
     enter("ann")
     before = say("ann", "show")
-    _ = say("ann", "prefer open 0")
+    perform("ann", ["prefer open 0"])
     expect say("ann", "show") == before
     expect count_open_chords(hear_verse("ann", 2)) <= 2
-    _ = say("ann", "prefer open 10")
+    perform("ann", ["prefer open 10"])
     expect count_open_chords(hear_verse("ann", 3)) >= 14
   })
 }
@@ -550,9 +550,9 @@ fn count_leaps(beats: [Text]) -> Int {
 test "the stand-ins leap less once the room prefers steps" {
   with_server(() => {
     enter("ann")
-    _ = say("ann", "prefer steps 0")
+    perform("ann", ["prefer steps 0"])
     bold = [2, 3, 4].sum(number => count_leaps(hear_verse("ann", number)))
-    _ = say("ann", "prefer steps 10")
+    perform("ann", ["prefer steps 10"])
     expect 2 * [5, 6, 7].sum(number => count_leaps(hear_verse("ann", number))) < bold
   })
 }
@@ -577,7 +577,7 @@ test "the lead goes round the seated singers, and passes at once when the leader
     close("bo")
     expect receive("di").last() == "* cy steps into the square to lead."
     expect say("cy", "leave").last() == "* ann steps into the square to lead."
-    _ = say("ann", "leave")
+    perform("ann", ["leave"])
     expect hear_until("di", "Verse 6").last() == "~ Verse 6, 16 beats in C major"
   })
 }
@@ -592,7 +592,7 @@ test "the leader sets the length of all four parts, from the next verse" {
     }
 
     expect say("ann", "beats 18") == ["* ann calls for 18 beats in the next verse."]
-    _ = say("bo", "write 18 E4")
+    perform("bo", ["write 18 E4"])
     expect hear_until("ann", "2.01 ").filter(is_beat).last_items(2)[0].starts_with("1.16 ")
     last_beats = hear_verse("ann", 2, beats: 18).last_items(2)
     expect last_beats.all(line => line.words().filter_map(natural_named).size == 4)
@@ -606,10 +606,10 @@ test "the leader saves a verse as it was sung, and it survives a power failure" 
   with_server(() => {
     sit("ann", "tenor")
     sit("bo", "alto")
-    _ = say("bo", "write 1 - la")
+    perform("bo", ["write 1 - la"])
     _ = hear_verse("ann", 2)
     favorite = say("ann", "show")
-    _ = say("ann", "clear")
+    perform("ann", ["clear"])
     _ = hear_until("ann", "3.01 ")
 
     expect say("bo", "save 2 Mine")[0].starts_with("! Only the leader")
@@ -706,7 +706,7 @@ test "a page that's called is sung once as it was saved, and then the stand-ins 
     sit("ann", "tenor")
     sit("bo", "tenor")
     saved = say("ann", "show")
-    for line in ["save 1 Old Hundred", "clear", "beats 4", "prefer open 0"] { _ = say("ann", line) }
+    perform("ann", ["save 1 Old Hundred", "clear", "beats 4", "prefer open 0"])
     _ = hear_until("ann", "2.01 ")
 
     expect say("bo", "call 1")[0].starts_with("! Only the leader")
@@ -724,16 +724,16 @@ test "each page is read, listed and called by its own number" {
   with_server(() => {
     sit("ann", "tenor")
     first = say("ann", "show")
-    for line in ["beats 4", "write 1 - G3"] { _ = say("ann", line) }
+    perform("ann", ["beats 4", "write 1 - G3"])
     _ = hear_until("ann", "2.01 ")
     second = say("ann", "show")
-    for line in ["save 1 Long", "save 2 Short", "clear", "beats 8"] { _ = say("ann", line) }
+    perform("ann", ["save 1 Long", "save 2 Short", "clear", "beats 8"])
 
     heading = "Page 2: \"Short\", 4 beats in C major, saved by ann"
     expect say("ann", "page 1")[1..] == first[1..]
     expect say("ann", "page 2") == [heading] + second[1..]
     expect say("ann", "book 2") == ["The songbook has 2 pages.", heading]
-    _ = say("ann", "call 2")
+    perform("ann", ["call 2"])
     _ = hear_until("ann", "3.01 ")
     expect say("ann", "show")[1..] == second[1..]
   })
@@ -754,7 +754,7 @@ test "a leader whose save waits for the disk isn't cut off by a flood" {
   with_server(() => {
     sit("ann", "tenor")
     sit("bo", "alto")
-    lead(["beats 64", "key G major"])
+    perform("ann", ["beats 64", "key G major"])
     _ = tasks.map(["ann", "bo"], name => hear_until(name, "1.02 "))
     set_disk_fault(:slow(7s))
 
@@ -785,7 +785,7 @@ test "whatever someone asks, and however slow the disk is, they hear each beat o
 ) {
   with_server(() => {
     sit("ann", "tenor")
-    _ = say("ann", "save 1 Hope")
+    perform("ann", ["save 1 Hope"])
     _ = hear_until("ann", "1.02 ")
     since = checkpoint()
     set_disk_fault(:slow(1s * delay))
@@ -862,7 +862,7 @@ test "a new key takes effect at the next verse, and lasts" {
     news: List<Text> = ["* ann pitches the next verse in G major."]
     expect say("ann", "key g MAJOR") == news and receive("bo") == news
     expect say("ann", "show next")[0] == "The next verse, so far, in G major"
-    tune = drafted(:tenor)
+    tune = drafted("ann", :tenor)
     expect pitches_of(tune) == "G3 G3 F#3 E3 D3 G3 A3 B3 D4 B3 G3 A3 C4 B3 A3 G3"
     expect tune[0] == "◣FA  G3" and tune[2] == "◆MI  F#3"
     expect say("cy", "cy").has("~ Verse 1, 16 beats in C major, led by ann")
@@ -887,16 +887,16 @@ test "a new key takes effect at the next verse, and lasts" {
 test "a write is read in the draft's key, and moves with it" {
   with_server(() => {
     sit("ann", "tenor")
-    opening = drafted(:tenor)
-    lead(["key Eb major"])
+    opening = drafted("ann", :tenor)
+    perform("ann", ["key Eb major"])
     notes = "◣FA  Eb4  ●SOL F4  ■LA  G4  ◣FA  Ab4  ●SOL Bb3"
     expect say("ann", "write 1 eb4 sol la fa bb3")
       == ["* ann writes the next verse's tenor, from beat 1: {notes}"]
     expect say("ann", "write 1 G4 b3 A3") == ["! B3 isn't in Eb major."]
     expect say("ann", "write 1 D#4") == ["! D#4 isn't in Eb major."]
 
-    lead(["key A major", "key D minor", "key C major"])
-    tune = drafted(:tenor)
+    perform("ann", ["key A major", "key D minor", "key C major"])
+    tune = drafted("ann", :tenor)
     expect pitches_of(tune[..5]) == "C4 D4 E4 F4 G3" and tune[5..] == opening[5..]
   })
 }
@@ -905,16 +905,16 @@ test "a minor tune ends on its key note and fifth, whatever the room prefers" {
   with_server(() => {
     sit("ann", "tenor")
     opening = say("ann", "show next")
-    lead(["key A minor"])
+    perform("ann", ["key A minor"])
     expect say("ann", "show next")[1..] == opening[1..]
-    lead(["write 1 A3 A3 G3 A3 C4 D4 C4 A3 E4 G4 E4 D4 C4 A3 G3 A3", "key E minor"])
-    tune = drafted(:tenor)
+    perform("ann", ["write 1 A3 A3 G3 A3 C4 D4 C4 A3 E4 G4 E4 D4 C4 A3 G3 A3", "key E minor"])
+    tune = drafted("ann", :tenor)
     expect pitches_of(tune) == "E3 E3 D3 E3 G3 A3 G3 E3 B3 D4 B3 A3 G3 E3 D3 E3"
     expect tune[15] == "■LA  E3"
 
     key = keys.named("E minor")
     for index, open in [7, 7, 0, 0, 0, 10, 10] {
-      lead(["prefer open {open}"])
+      perform("ann", ["prefer open {open}"])
       chords = hear_verse("ann", index + 2).map(line => line.words().filter_map(pitch.from_name))
       ending = chords[15].map(tone => tone.name())
       expect ending[0] is "E4" | "B4" | "E5"
@@ -931,9 +931,9 @@ test "a stand-in's note that would leave its range becomes a gap, which the next
   with_server(() => {
     sit("ann", "tenor")
     sit("bo", "bass")
-    expect pitches_of(drafted(:bass)) == "C3 A2 B2 D3 D3 F3 G3 A3 G3 A3 G3 G3 A3 A3 D3 C3"
-    lead(["key F major"])
-    moved = drafted(:bass)
+    expect pitches_of(drafted("ann", :bass)) == "C3 A2 B2 D3 D3 F3 G3 A3 G3 A3 G3 G3 A3 A3 D3 C3"
+    perform("ann", ["key F major"])
+    moved = drafted("ann", :bass)
     expect pitches_of(moved) == "F3 D3 E3 G3 G3 Bb3 C4 ? C4 ? C4 C4 ? ? G3 F3"
 
     sung = sung_by(:bass, hear_verse("ann", 2))
@@ -949,9 +949,9 @@ test "no stand-in sings a sharp or a flat that's just outside its range" {
   with_server(() => {
     sit("ann", "tenor")
     sit("bo", "bass")
-    lead(["key F major"])
+    perform("ann", ["key F major"])
     _ = hear_until("ann", "2.01 ")
-    lead(["key {name}"])
+    perform("ann", ["key {name}"])
     for number in 3..=8 {
       beats = hear_verse("ann", number)
       for section in score.Section.all {
@@ -964,13 +964,13 @@ test "no stand-in sings a sharp or a flat that's just outside its range" {
 test "beats that are cut off change key too, and a note of theirs can't go off the scale" {
   with_server(() => {
     sit("ann", "tenor")
-    lead(["write 15 - B8", "beats 4"])
+    perform("ann", ["write 15 - B8", "beats 4"])
     before = say("ann", "show next")
     expect say("ann", "key D major") == ["! That goes off the scale, which runs from C0 to B8."]
     expect say("ann", "show next") == before and before[0] == "The next verse, so far, in C major"
 
-    lead(["key Bb major", "beats 16"])
-    tune = drafted(:tenor)
+    perform("ann", ["key Bb major", "beats 16"])
+    tune = drafted("ann", :tenor)
     expect tune[4] == "●SOL F3" and tune[14..] == ["-", "◆MI  A8"]
   })
 }
@@ -978,10 +978,10 @@ test "beats that are cut off change key too, and a note of theirs can't go off t
 test "a verse is saved in the key that it was sung in, and a call brings that key" {
   with_server(() => {
     sit("ann", "tenor")
-    lead(["key F# minor"])
+    perform("ann", ["key F# minor"])
     _ = hear_until("ann", "2.01 ")
     sung = say("ann", "show")
-    lead(["key D major", "save 2 Evening Shade"])
+    perform("ann", ["key D major", "save 2 Evening Shade"])
 
     send_sigterm()
     close("ann")
@@ -990,12 +990,12 @@ test "a verse is saved in the key that it was sung in, and a call brings that ke
     expect say("ann", "show")[0] == "Verse 1 in C major"
     heading = "Page 1: \"Evening Shade\", 16 beats in F# minor, saved by ann"
     expect say("ann", "book") == ["The songbook has 1 page.", heading]
-    lead(["call 1"])
+    perform("ann", ["call 1"])
     _ = hear_until("ann", "2.01 ")
     expect say("ann", "show") == sung and sung[0] == "Verse 2 in F# minor"
 
-    lead(["call 1", "key B minor"])
-    expect pitches_of(drafted(:tenor)[..4]) == "D4 D4 C#4 B3"
+    perform("ann", ["call 1", "key B minor"])
+    expect pitches_of(drafted("ann", :tenor)[..4]) == "D4 D4 C#4 B3"
     page = say("ann", "page 1")
     expect page == [heading] + sung[1..]
     expect pitches_of(scored_for(:tenor, page)[..4]) == "A3 A3 G#3 F#3"
@@ -1054,7 +1054,7 @@ test "a page that was saved before there were keys is in C major" {
     sit("ann", "tenor")
     expect say("ann", "page 1").join("\n")
       == "Page 1: \"Morning Light\", 16 beats in C major, saved by ann\n{morning_light}"
-    lead(["key E minor", "call 1"])
+    perform("ann", ["key E minor", "call 1"])
     expect say("ann", "show next").join("\n")
       == "The next verse, so far, in C major\n{morning_light}"
   })
@@ -1071,7 +1071,7 @@ test "a part that's moved by an octave is sung there from the next verse" {
     sit("ann", "tenor")
     enter("bo")
     first = say("ann", "show")
-    lead(["key F major"])
+    perform("ann", ["key F major"])
     before = say("ann", "show next")
     _ = receive("bo")
     news: List<Text> = ["* ann moves the next verse's tenor down an octave."]
@@ -1098,16 +1098,16 @@ test "any singer in a section can move it again and again, and another can move 
   with_server(() => {
     sit("ann", "tenor")
     sit("bo", "tenor")
-    _ = say("bo", "write 2 - ?")
+    perform("bo", ["write 2 - ?"])
     before = say("ann", "show next")
     news: List<Text> = ["* bo moves the next verse's tenor up an octave."]
     for _ in 0..2 {
       expect say("bo", "octave up") == news and receive("ann") == news
     }
 
-    expect pitches_of(drafted(:tenor)[..5]) == "C6 - ? A5 G5"
+    expect pitches_of(drafted("ann", :tenor)[..5]) == "C6 - ? A5 G5"
 
-    lead(["octave down", "octave down"])
+    perform("ann", ["octave down", "octave down"])
     expect say("ann", "show next") == before
   })
 }
@@ -1115,8 +1115,8 @@ test "any singer in a section can move it again and again, and another can move 
 test "beats that are cut off move too, and a syllable is placed by the note that moved" {
   with_server(() => {
     sit("ann", "tenor")
-    lead(["beats 4", "octave down", "beats 16"])
-    expect pitches_of(drafted(:tenor)) == "C3 C3 B2 A2 G2 C3 D3 E3 G3 E3 C3 D3 F3 E3 D3 C3"
+    perform("ann", ["beats 4", "octave down", "beats 16"])
+    expect pitches_of(drafted("ann", :tenor)) == "C3 C3 B2 A2 G2 C3 D3 E3 G3 E3 C3 D3 F3 E3 D3 C3"
     expect say("ann", "write 1 sol")
       == ["* ann writes the next verse's tenor, from beat 1: ●SOL D3"]
   })
@@ -1127,15 +1127,15 @@ test "a move that would go off the scale changes nothing, and nobody else hears 
   with_server(() => {
     sit("ann", "tenor")
     enter("bo")
-    lead(["write 16 C8", "beats 4"])
+    perform("ann", ["write 16 C8", "beats 4"])
     _ = receive("bo")
     expect say("ann", "octave up") == refusal and receive("bo") == []
-    expect pitches_of(drafted(:tenor)) == "C4 C4 B3 A3"
+    expect pitches_of(drafted("ann", :tenor)) == "C4 C4 B3 A3"
 
-    lead(["beats 16", "write 16 B0"])
+    perform("ann", ["beats 16", "write 16 B0"])
     expect say("ann", "octave down") == refusal
-    lead(["write 16 C1", "octave down"])
-    tune = drafted(:tenor)
+    perform("ann", ["write 16 C1", "octave down"])
+    tune = drafted("ann", :tenor)
     expect tune[0] == "◣FA  C3" and tune[15] == "◣FA  C0"
   })
 }
@@ -1144,9 +1144,9 @@ test "a stand-in's notes move with the part, and stay the stand-in's" {
   with_server(() => {
     sit("ann", "tenor")
     sit("bo", "bass")
-    _ = say("bo", "write 4 D3 D3 F3 G3 A3 G3 A3 G3 G3 A3 A3 D3 C3")
+    perform("bo", ["write 4 D3 D3 F3 G3 A3 G3 A3 G3 G3 A3 A3 D3 C3"])
     expect say("bo", "octave up") == ["* bo moves the next verse's bass up an octave."]
-    moved = drafted(:bass)
+    moved = drafted("ann", :bass)
     expect moved[..4] == ["◣fa  C4", "■la  A3", "◆mi  B3", "●SOL D4"] and moved[15] == "◣FA  C4"
     expect sung_by(:bass, hear_verse("ann", 2)) == moved
   })
@@ -1156,8 +1156,8 @@ test "a stand-in's note that an octave would take out of its range is a gap, fil
   with_server(() => {
     sit("ann", "tenor")
     sit("bo", "bass")
-    _ = say("bo", "octave up")
-    moved = drafted(:bass)
+    perform("bo", ["octave up"])
+    moved = drafted("ann", :bass)
     expect pitches_of(moved) == "C4 A3 B3 ? ? ? ? ? ? ? ? ? ? ? ? C4"
 
     for beat, note in sung_by(:bass, hear_verse("ann", 2)) {
@@ -1172,7 +1172,7 @@ test "everyone is told how many new gaps a move leaves, counting beats that are 
   with_server(() => {
     sit("ann", "bass")
     enter("bo")
-    lead(["beats 4"])
+    perform("ann", ["beats 4"])
     _ = receive("bo")
     moved = "* ann moves the next verse's bass"
     up = ["{moved} up an octave. That leaves 12 new gaps, where the stand-in can't reach."]
@@ -1185,14 +1185,14 @@ test "everyone is told how many new gaps a move leaves, counting beats that are 
 test "a move that leaves one new gap says so, and a change of key doesn't" {
   with_server(() => {
     sit("ann", "bass")
-    lead(["write 4 D3 D3 F3 G3 A3 G3 A3 G3 G3 A3 A3"])
+    perform("ann", ["write 4 D3 D3 F3 G3 A3 G3 A3 G3 G3 A3 A3"])
     moved = "* ann moves the next verse's bass up an octave."
     expect say("ann", "octave up")
       == ["{moved} That leaves 1 new gap, where the stand-in can't reach."]
-    expect drafted(:bass).find("?") == 14
+    expect drafted("ann", :bass).find("?") == 14
 
     expect say("ann", "key F major") == ["* ann pitches the next verse in F major."]
-    expect drafted(:bass)[0] == "?"
+    expect drafted("ann", :bass)[0] == "?"
   })
 }
 
@@ -1200,7 +1200,7 @@ test "moving a part of a called page leaves its other parts, and the page itself
   with_server(() => {
     sit("ann", "tenor")
     first = say("ann", "show")
-    lead(["save 1 Morning Light", "call 1", "octave down"])
+    perform("ann", ["save 1 Morning Light", "call 1", "octave down"])
     _ = hear_until("ann", "2.01 ")
     second = say("ann", "show 2")
     expect pitches_of(scored_for(:tenor, second)[..4]) == "C3 C3 B2 A2"
@@ -1231,11 +1231,11 @@ test "moving a part that has only gaps is announced all the same" {
   with_server(() => {
     sit("ann", "tenor")
     enter("bo")
-    lead(["clear"])
+    perform("ann", ["clear"])
     _ = receive("bo")
     news: List<Text> = ["* ann moves the next verse's tenor up an octave."]
     expect say("ann", "octave up") == news and receive("bo") == news
-    expect drafted(:tenor) == gaps(16)
+    expect drafted("ann", :tenor) == gaps(16)
   })
 }
 
@@ -1250,7 +1250,7 @@ test "when several move one part at once, each move counts until the scale runs 
     news = heard.map(lines => lines.filter(line => line.starts_with("* ")))
     expect news[0].size == 3 and news.all(lines => lines == news[0])
     expect heard.count(lines => lines.any(line => line.starts_with("! That goes off"))) == 1
-    expect pitches_of(drafted(:tenor)[..4]) == "C1 C1 B0 A0"
+    expect pitches_of(drafted("ann", :tenor)[..4]) == "C1 C1 B0 A0"
   })
 }
 
@@ -1273,8 +1273,8 @@ test "a seated section's stand-in notes give way to a new tune just where they c
     sit("bo", "tenor")
     first = scored_for(:alto, say("ann", "show"))
     expect pitches_of(first) == "G3 C4 E4 A4 B4 C5 B4 A4 B4 A4 G4 D4 A3 A3 B3 C4"
-    _ = say("bo", "write 1 D4 D4 C4 B3 A3 D4 E4 F4")
-    expect drafted(:alto) == first
+    perform("bo", ["write 1 D4 D4 C4 B3 A3 D4 E4 F4"])
+    expect drafted("ann", :alto) == first
 
     second = hear_verse("ann", 2)
     alto = sung_by(:alto, second)
@@ -1289,8 +1289,8 @@ test "a person's note stays though it clashes, and so does one whose clash was w
     sit("ann", "alto")
     sit("bo", "tenor")
     first = scored_for(:alto, say("ann", "show"))
-    lead(["write 2 C4"])
-    for line in ["write 2 D4", "write 7 F4", "write 4 B3", "write 4 A3"] { _ = say("bo", line) }
+    perform("ann", ["write 2 C4"])
+    perform("bo", ["write 2 D4", "write 7 F4", "write 4 B3", "write 4 A3"])
 
     alto = sung_by(:alto, hear_verse("ann", 2))
     expect alto[1] == "◣FA  C4" and alto[3] == "■la  A4" and is_stand_ins(alto[6])
@@ -1301,10 +1301,10 @@ test "a person's note stays though it clashes, and so does one whose clash was w
 test "a page that's called is sung once with its clashes, which give way in the verse after" {
   with_server(() => {
     sit("ann", "alto")
-    lead(["save 1 Morning Light", "call 1"])
+    perform("ann", ["save 1 Morning Light", "call 1"])
     page = say("ann", "page 1")
     sit("bo", "tenor")
-    _ = say("bo", "write 2 D4")
+    perform("bo", ["write 2 D4"])
 
     second = sung_by(:alto, hear_verse("ann", 2))
     expect second == scored_for(:alto, page) and second[1] == "◣fa  C4"

@@ -28,9 +28,9 @@ pub fn sit(name: Str, section: Str) {
   expect say(name, "join {section}")[0] == "* {name} joins the {section} section."
 }
 
-// Has ann type each line, and checks that the room takes it.
-pub fn lead(lines: [Str]) {
-  for line in lines { expect say("ann", line)[0].starts_with("* ann ") }
+// Has the visitor type each line, and checks that the room announces it.
+pub fn perform(name: Str, lines: [Str]) {
+  for line in lines { expect say(name, line)[0].starts_with("* {name} ") }
 }
 
 // Returns every line that arrives, up to the one that has `text`.

@@ -19,8 +19,9 @@ pub fn scored_for(section: score.Section, lines: [Text]) -> List<Text> {
   })
 }
 
-pub fn drafted(section: score.Section) -> List<Text> {
-  scored_for(section, say("ann", "show next"))
+// Has the visitor ask for the draft, and returns one section's notes in it.
+pub fn drafted(name: Str, section: score.Section) -> List<Text> {
+  scored_for(section, say(name, "show next"))
 }
 
 // Returns just the pitches of some notes, as in "G3 F#3 - ?".
