@@ -1,7 +1,7 @@
 // These tests run the real main on a simulated network and clock.
 import tasks
 import server/scenarios {
-  checkpoint, close, power_loss, send_sigterm, set_disk_fault, start, wait, write_bytes,
+  checkpoint, close, power_loss, send_sigterm, set_disk_fault, start, write_bytes,
   write_bytes_until,
 }
 import ./keys
@@ -18,277 +18,18 @@ import ./scenes/reading {
 
 with scenarios
 
-const greeting = """
-  This is the Hollow Square. A name is 1 to 16 letters (a to z) or digits.
-  What's your name?
-  """
-
 // The beats are slow, so that a test can say a good deal within one verse.
-const beat_length = 5s
+pub const beat_length = 5s
 
-fn with_server(scenario: fn()) { with_server_on([], scenario) }
+pub fn with_server(scenario: fn()) { with_server_on([], scenario) }
 
-fn with_server_on(files: [(Str, [u8])], beat: Duration = beat_length, scenario: fn()) {
+pub fn with_server_on(files: [(Str, [u8])], beat: Duration = beat_length, scenario: fn()) {
   scenarios.run(
     main,
     settings: ["--listen", "127.0.0.1:8090", "--beat", "{beat}"],
     files: files,
     scenario,
   )
-}
-
-// ## Coming and going
-
-test "visitors see each other come and go, and a name is free again afterward" {
-  with_server(() => {
-    expect receive("ann").join("\n") == greeting
-    enter("ann")
-    expect say("second", "Ann") == ["! Someone here has that name. Try another."]
-    expect say("second", " Bo\r")[0].starts_with("Welcome, bo.")
-    expect receive("ann") == ["* bo comes in."]
-
-    expect say("second", "quit") == ["Go well."]
-    expect receive("ann") == ["* bo goes home."]
-    enter("bo")
-    close("bo")
-    expect receive("ann") == ["* bo comes in.", "* bo goes home."]
-  })
-}
-
-test "when several ask for one name at once, only one gets it" {
-  with_server(() => {
-    replies = simulate(only: [], () => tasks.map_index(3, i => say("client-{i}", "ann")))
-    expect replies.count(lines => lines[0].starts_with("Welcome")) == 1
-  })
-}
-
-test "a first line that isn't a name closes the connection, but a later slip doesn't" {
-  with_server(() => {
-    reply = write_bytes("stranger", "EHLO example\nann\n", 1s)
-    expect reply.bytes() == "{greeting}\n! A name is 1 to 16 letters (a to z) or digits.\n"
-    expect reply.is_closed()
-
-    enter("ann")
-    expect say("ann", "hlep") == ["! That isn't a command. Type help to see them."]
-    expect say("ann", "") == []
-    expect say("ann", "x".repeat(513)) == ["! That line is too long."]
-  })
-}
-
-test "a newcomer reads the rule for names before typing one" {
-  with_server(() => {
-    for connection in ["first", "second"] { expect receive(connection).join("\n") == greeting }
-    expect exchange("first", "Ann\n")[0].starts_with("Welcome, ann.")
-    reply = write_bytes("second", "{each("Mary Ann", "José")}\n", 1s)
-    expect lines_of(reply) == ["! A name is 1 to 16 letters (a to z) or digits."]
-    expect reply.is_closed()
-  })
-}
-
-table NamePart | typed: Str | fits_the_rule: Bool {
-  small        | "a"        | true
-  capital      | "Z"        | true
-  digit        | "0"        | true
-  several      | "Hallelu"  | true
-  accented     | "é"        | false
-  spaced       | "y A"      | false
-  hyphen       | "-"        | false
-}
-
-type NameParts = List<NamePart> where it.size <= 6
-
-test "a newcomer is turned away only by a rule that they were told first" (parts: NameParts) {
-  name = parts.map(part => part.typed).join("")
-  with_server(() => {
-    told = receive("newcomer").join("\n")
-    reply = write_bytes("newcomer", "{name}\n", 1s)
-    answer = lines_of(reply)[0]
-    if 1 <= name.size <= 16 and parts.all(part => part.fits_the_rule) {
-      expect answer.starts_with("Welcome, {name.lower_ascii()}.") and not reply.is_closed()
-    } else {
-      expect answer.strip_prefix("! ") is some(rule) and told.contains(rule) and reply.is_closed()
-    }
-  })
-}
-
-test "a visitor may listen in silence, and doesn't hold up a shutdown" {
-  with_server(() => {
-    enter("ann")
-    wait(2m)
-    _ = receive("ann")
-    since = checkpoint()
-    send_sigterm()
-    expect since.exit_codes() == [0]
-    expect checkpoint().at - since.at < 1000
-    expect receive("ann").last() == "The singing is over for now."
-  })
-}
-
-// ## Floods
-
-// All of a scene's clients have one address, so test/flood.py does the flood from many.
-
-test "a flood is slowed down, and none of it is lost" {
-  with_server(() => {
-    enter("ann")
-    enter("bo")
-    since = checkpoint()
-    _ = exchange("ann", "prefer open 1\n".repeat(239) + "prefer steps 1\n")
-    heard = hear_until("bo", "prefers steps 1")
-    expect heard.count(line => line.starts_with("* ann prefers")) == 240
-    expect checkpoint().at - since.at >= 5000
-  })
-}
-
-test "a flood of blank lines is slowed down too" {
-  with_server(() => {
-    enter("ann")
-    since = checkpoint()
-    expect exchange("ann", each("\n", " \t\r\n").repeat(239) + "prefer steps 1\n") == []
-    _ = hear_until("ann", "prefers steps 1")
-    expect checkpoint().at - since.at >= 5000
-  })
-}
-
-type ShortLine = List<u8> where it.size <= 40
-
-test "no line, whatever it holds, is taken faster than 40 a second" (line: ShortLine) {
-  if line.lower_ascii().contains("quit") { return }  // That can be said only once.
-  with_server(() => {
-    enter("ann")
-    since = checkpoint()
-    var flood = List<u8>()
-    for _ in 0..80 { flood += concat([line, "\n"]) }
-    flood.extend("prefer steps 1\n")
-    reply = write_bytes_until("ann", flood, 1m, heard => heard.bytes().contains("prefers steps 1"))
-    expect reply.bytes().contains("prefers steps 1") and checkpoint().at - since.at >= 1000
-  })
-}
-
-test "asking for a name over and over is slowed down too" {
-  with_server(() => {
-    enter("ann")
-    since = checkpoint()
-    _ = exchange("second", "ann\n".repeat(239) + "bo\n")
-    _ = hear_until("ann", "* bo comes in.")
-    expect checkpoint().at - since.at >= 5000
-  })
-}
-
-test "visitors who are waiting to be heard still hear everything, in the same order" {
-  with_server(() => {
-    names = List.filled_by(30, index => "v{index}")
-    for name in names { sit(name, "alto") }
-    perform("v0", ["beats 64", "key G major"])
-    _ = tasks.map(names, name => hear_until(name, "2.01 "))
-
-    heard = tasks.map(names, name => {
-      write_bytes_until(
-        name,
-        longest_writes(10),
-        1m,
-        reply => reply.bytes().last_items(200).contains("2.05 "),
-      )
-    })
-
-    lines = lines_of(heard[0])
-    expect heard.all(reply => reply.bytes() == heard[0].bytes())
-    expect lines.filter(is_beat).map(line => "{line[..4]}") == ["2.02", "2.03", "2.04", "2.05"]
-    for name in names {
-      expect lines.count(line => line.starts_with("* {name} writes")) == 10
-    }
-  })
-}
-
-test "a visitor who stops reading is cut off with no gap before it, and delays nobody" {
-  with_server(() => {
-    sit("ann", "tenor")
-    perform("ann", ["beats 64", "key G major"])
-    enter("bo")
-    _ = tasks.map(["ann", "bo"], name => hear_until(name, "1.02 "))
-
-    reply =
-      write_bytes_until("ann", longest_writes(240), 1m, heard => heard.bytes().contains("1.06 "))
-    everything = lines_of(reply)
-    expect everything.count(line => line.starts_with("* ann writes")) == 240
-
-    late = write_bytes_until("bo", "", 1m, _ => false)
-    lines = lines_of(late)
-    expect late.is_closed() and lines.last() == "You fell too far behind. Come again!"
-    expect lines.size > 80 and everything.starts_with(lines[..lines.size - 1])
-    expect receive("ann") == ["* bo goes home."]
-  })
-}
-
-// Listens until `last` arrives, and checks that a link of 16,000 bytes a second would have carried
-// each line within 3 seconds.
-fn hear_on_slow_link(connection: Str, last: Str) -> List<Text> {
-  var heard = List<u8>(), asked_at = Clock.monotonic(), carried_at = Clock.monotonic()
-  loop {
-    reply = write_bytes(connection, "", 100ms)
-    carried_at = max(carried_at, Clock.monotonic()) + 1s * reply.bytes().size / 16_000
-    expect carried_at - asked_at <= 3s and not reply.is_closed()
-    asked_at = Clock.monotonic()
-    heard.extend(reply.bytes())
-    if reply.bytes().contains(last) { return heard.utf8_lossy().lines().map(line => "{line}") }
-  }
-}
-
-// Repeats a write for a minute, as fast as it's announced. Returns how many were sent.
-fn repeat_write(name: Str, line: Str) -> Int {
-  end = Clock.monotonic() + 1m
-  var sent = 0
-  while Clock.monotonic() < end {
-    _ = write_bytes_until(name, "{line}\n".repeat(40), 1m, reply => {
-      reply.bytes().utf8_lossy().count("* {name} writes") == 40
-    })
-
-    sent += 40
-  }
-
-  _ = say(name, "leave")
-  sent
-}
-
-test "a minute of long writes costs a listener on a slow link no beat, and holds up nobody" {
-  with_server_on([], 1s, () => {
-    enter("ann")
-    sit("bo", "bass")
-    perform("bo", ["beats 64"])
-    enter("cy")
-    (heard, writes, _) = tasks.all(
-      () => hear_on_slow_link("ann", "* bo leaves"),
-      () => repeat_write("bo", "write 1{" C3".repeat(64)}"),
-      () => for _ in 0..20 {
-        _ = write_bytes_until("cy", "", 2s, _ => false)
-        reply = write_bytes_until("cy", "who\n", 1s, said => said.bytes().contains("standing by"))
-        expect reply.bytes().contains("standing by")
-      },
-    )
-
-    news = "* bo writes the next verse's bass, from beat 1: ◣FA  C3{"  ◣FA  C3".repeat(63)}"
-    expect heard.count(line => line == news) == writes
-    beats = heard.filter(is_beat).map(line => "{line[..4]}")
-    expect beats.size >= 60 and beats[0] == "1.02"
-    for index, label in beats {
-      expect label
-        == if index < 15 { "1.{(index + 2).zero_pad(2)}" } else { "2.{(index - 14).zero_pad(2)}" }
-    }
-  })
-}
-
-test "a flood doesn't hold up a shutdown" {
-  flood = each("prefer open 1\n".repeat(1000), longest_writes(100))
-  with_server(() => {
-    sit("ann", "tenor")
-    perform("ann", ["beats 64", "key G major"])
-    _ = exchange("ann", flood)
-    since = checkpoint()
-    send_sigterm()
-    expect since.exit_codes() == [0]
-    expect checkpoint().at - since.at < 1000
-    expect receive("ann").last() == "The singing is over for now."
-  })
 }
 
 // ## Singing
