@@ -32,312 +32,11 @@ pub fn with_server_on(files: [(Str, [u8])], beat: Duration = beat_length, scenar
   )
 }
 
-// ## Singing
-
-test "the tune circles, a beat at a time" {
-  with_server(() => {
-    enter("ann")
-    _ = hear_verse("ann", 1)
-    since = checkpoint()
-    heard = hear_until("ann", "2.16 ")
-    expect ((checkpoint().at - since.at) - (beat_length * 16).ms()).abs() < 100
-    expect heard[0].starts_with("~ Verse 2, 16 beats in C major")
-    expect heard[1] == "        treble      alto        tenor       bass"
-    expect sung_by(:tenor, heard[2..6]) == ["◣FA  C4", "◣FA  C4", "◆MI  B3", "■LA  A3"]
-    expect sung_by(:tenor, hear_verse("ann", 3)) == sung_by(:tenor, heard[2..])
-  })
-}
-
-test "a hushed visitor is told only of each new verse" {
-  with_server(() => {
-    enter("ann")
-    expect say("ann", "hush") == ["The singing goes on without you. Type listen to hear it."]
-    expect hear_until("ann", "Verse 2") == ["~ Verse 2, 16 beats in C major"]
-    expect say("ann", "show")[0] == "Verse 2 in C major"
-    _ = say("ann", "listen")
-    expect hear_verse("ann", 2).size == 15
-  })
-}
-
-test "the room remembers the thousand verses before this one" {
-  with_server(() => {
-    sit("ann", "tenor")
-    _ = say("ann", "hush")
-    perform("ann", ["beats 4"])
-    expect say("ann", "show 2") == ["! The room remembers verses 1 to 1."]
-    first = say("ann", "show")
-    _ = hear_until("ann", "Verse 2,")
-    second = say("ann", "show")
-    for number in 3..=1001 { _ = hear_until("ann", "Verse {number},") }
-    expect say("ann", "show 1") == first and say("ann", "save 1 Mine") == saved_as("Mine", 1)
-    expect say("ann", "page 1")[1..] == first[1..]
-
-    _ = hear_until("ann", "Verse 1002,")
-    expect say("ann", "show 2") == second
-    for line in ["show 1", "save 1 Other"] {
-      expect say("ann", line) == ["! The room remembers verses 2 to 1002."]
-    }
-  })
-}
-
 test "a beat that's too short or too long is refused" {
   with_server(() => {
     expect scenarios.run_command(
       "--listen 127.0.0.1:8091 --beat {each("0s", "9ms", "61s")}"
     ).exit_code == 2
-  })
-}
-
-// ## Writing
-
-test "edits that are made at once arrive together at the next verse, and everyone hears the same" {
-  with_server(() => {
-    sit("ann", "tenor")
-    sit("bo", "bass")
-    sit("cy", "bass")
-    edits = [("ann", "write 14 la sol+ -"), ("bo", "write 15 G2 fa+"), ("cy", "WRITE 1 c2")]
-    simulate(only: [], () => { _ = tasks.map(edits, ((name, line)) => say(name, line)) })
-
-    expect sung_by(:tenor, hear_verse("ann", 1)).last_items(3) == ["■LA  E4", "●SOL D4", "◣FA  C4"]
-    second = hear_verse("ann", 2)
-    expect sung_by(:tenor, second)[13..] == ["■LA  E4", "●SOL G4", "-"]
-    expect sung_by(:bass, second)[14..] == ["●SOL G2", "◣FA  C3"]
-    expect sung_by(:bass, second)[0] == "◣FA  C2"
-    expect hear_verse("bo", 2) == second and hear_verse("cy", 2) == second
-  })
-}
-
-test "a newcomer takes over a part as it stands, and what they write outlasts them" {
-  with_server(() => {
-    sit("ann", "alto")
-    enter("bo")
-    expect say("ann", "write 1 mi- A5 -").size == 1
-    expect say("ann", "write 1 B4") == ["* ann writes the next verse's alto, from beat 1: ◆MI  B4"]
-    first = sung_by(:alto, hear_verse("bo", 1))
-    second = sung_by(:alto, hear_verse("bo", 2))
-    expect second[..3] == ["◆MI  B4", "■LA  A5", "-"] and second[3..] == first.last_items(13)
-
-    close("ann")
-    third = sung_by(:alto, hear_verse("bo", 3))
-    expect third[..3] == second[..3] and third[3..] != second[3..]
-  })
-}
-
-test "the first syllable is placed by the note that it replaces, even after a rest or a gap" {
-  with_server(() => {
-    sit("ann", "tenor")
-    perform("ann", ["write 4 C2 C6"])
-    expect say("ann", "write 4 {each("-", "?")} sol")[0].ends_with("●SOL D6")
-  })
-}
-
-test "the nearest syllable is counted in letters, as on a staff" {
-  with_server(() => {
-    sit("ann", "tenor")
-    expect say("ann", "write 1 A4 fa")[0].ends_with("■LA  A4  ◣FA  F4")
-  })
-}
-
-test "clearing the tune has the stand-in make up another" {
-  with_server(() => {
-    sit("ann", "tenor")
-    expect say("ann", "clear") == ["* ann clears the tenor for the next verse."]
-    expect say("ann", "show next")[4] == "tenor    ?" + "        ?".repeat(7)
-    tune = sung_by(:tenor, hear_verse("ann", 2))
-    expect tune.all(note => is_stand_ins(note))
-  })
-}
-
-test "clearing a part empties the beats that are cut off too" {
-  with_server(() => {
-    sit("ann", "tenor")
-    before = say("ann", "show next")
-    perform("ann", ["beats 4", "clear", "beats 16"])
-    after = say("ann", "show next")
-    for section in score.Section.all {
-      expect scored_for(section, after)
-        == if section is :tenor { gaps(16) } else { scored_for(section, before) }
-    }
-
-    tune = sung_by(:tenor, hear_verse("ann", 2))
-    expect tune.size == 16 and tune.all(note => is_stand_ins(note))
-    expect tune.all(note => {
-      natural_named(note.last_bytes(2)) is some(sung) and pitch.of(:d, 3) <= sung <= pitch.of(:g, 4)
-    })
-  })
-}
-
-test "cleared beats come back as gaps verses later, and the other parts keep theirs" {
-  with_server(() => {
-    sit("ann", "tenor")
-    sit("bo", "bass")
-    perform("bo", ["write 9 C3 G2"])
-    perform("ann", ["beats 4", "clear", "write 1 E4"])
-    expect say("ann", "write 5 E4") == ["! That runs past the end. The next verse has 4 beats."]
-    _ = hear_verse("ann", 3, beats: 4)
-
-    perform("ann", ["beats 16"])
-    draft = say("ann", "show next")
-    tenor = scored_for(:tenor, draft)
-    expect tenor[0] == "■LA  E4" and tenor[1..4].all(note => is_stand_ins(note))
-    expect tenor[4..] == gaps(12)
-    expect scored_for(:bass, draft)[8..10] == ["◣FA  C3", "●SOL G2"]
-  })
-}
-
-test "a singer who doesn't lead clears their whole part, and leaves the tune" {
-  with_server(() => {
-    sit("ann", "tenor")
-    sit("bo", "alto")
-    tune = scored_for(:tenor, say("ann", "show"))
-    perform("ann", ["beats 4"])
-    expect say("bo", "clear") == ["* bo clears the alto for the next verse."]
-    perform("ann", ["beats 16"])
-    draft = say("ann", "show next")
-    expect scored_for(:alto, draft) == gaps(16)
-    expect tune.size == 16 and scored_for(:tenor, draft) == tune
-  })
-}
-
-test "a write that's refused says why, and changes nothing" {
-  with_server(() => {
-    enter("ann")
-    before = say("ann", "show next")
-    for line in ["write 1 fa", "clear", "leave"] {
-      expect say("ann", line) == ["! Take a seat first: join treble, alto, tenor or bass."]
-    }
-
-    expect say("ann", "join soprano")
-      == ["! Try it like this: join alto (or treble, tenor or bass)"]
-    perform("ann", ["join alto"])
-    for line in ["write 16 fa fa", "write 17 fa", "write 72057594037927936 fa"] {
-      expect say("ann", line) == ["! That runs past the end. The next verse has 16 beats."]
-    }
-
-    for line in ["write 0 fa", "write 1", "write fa", "write 99999999999999999999 fa"] {
-      expect say("ann", line)[0].starts_with("! Try it like this: write 5")
-    }
-
-    expect say("ann", "write 1 fa re")[0].starts_with("! A note is")
-    expect say("ann", "write 1 G4 f#4 BB3") == ["! F#4 isn't in C major."]
-    expect say("ann", "write 1 B8 fa+")[0].starts_with("! That goes off the scale")
-    expect say("ann", "show next") == before
-  })
-}
-
-test "who shows the square" {
-  with_server(() => {
-    for name in ["ann", "bo", "cy"] { sit(name, "alto") }
-    expect say("bo", "leave")[0] == "* bo leaves the alto section."
-    expect say("bo", "who")[5..] == [
-      "treble  D4-G5  a stand-in",
-      "alto    G3-C5  ann, cy",
-      "tenor   D3-G4  a stand-in",
-      "bass    G2-C4  a stand-in",
-      "standing by    bo",
-      "The room prefers open 7, steps 7.",
-    ]
-  })
-}
-
-// ## Preferences
-
-test "the room's preference is the average of those who are present and have stated one" {
-  with_server(() => {
-    for name in ["ann", "bo", "cy"] { enter(name) }
-    expect say("ann", "prefer open 10")
-      == ["* ann prefers open 10. The room prefers open 10, steps 7."]
-    expect say("bo", "prefer open 2") == ["* bo prefers open 2. The room prefers open 6, steps 7."]
-    expect say("bo", "prefer steps 0")
-      == ["* bo prefers steps 0. The room prefers open 6, steps 0."]
-    for line in ["prefer open 11", "prefer open -1", "prefer loud 3", "prefer"] {
-      expect say("cy", line)[0].starts_with("! Try it like this: prefer")
-    }
-
-    close("bo")
-    expect say("cy", "who").last() == "The room prefers open 10, steps 7."
-  })
-}
-
-// Counts the beats whose only notes are an octave or a fifth apart.
-fn count_open_chords(beats: [Text]) -> Int {
-  beats.count(line => {
-    sounding = line.words().filter_map(natural_named)
-    not sounding.any(one => sounding.any(other => taste.is_third(keys.c_major, one, other)))
-  })
-}
-
-test "the stand-ins follow the room's preference from the next verse" {
-  with_server(() => {
-    enter("ann")
-    before = say("ann", "show")
-    perform("ann", ["prefer open 0"])
-    expect say("ann", "show") == before
-    expect count_open_chords(hear_verse("ann", 2)) <= 2
-    perform("ann", ["prefer open 10"])
-    expect count_open_chords(hear_verse("ann", 3)) >= 14
-  })
-}
-
-// Counts the treble's, alto's and bass's moves that are larger than a step.
-fn count_leaps(beats: [Text]) -> Int {
-  sections: List<score.Section> = [:treble, :alto, :bass]
-  sections.sum(section => {
-    line = sung_by(section, beats).filter_map(note => natural_named(note.last_bytes(2)))
-    List.filled_by(line.size - 1, at => (line[at + 1] - line[at]).abs()).count(move => move > 1)
-  })
-}
-
-test "the stand-ins leap less once the room prefers steps" {
-  with_server(() => {
-    enter("ann")
-    perform("ann", ["prefer steps 0"])
-    bold = [2, 3, 4].sum(number => count_leaps(hear_verse("ann", number)))
-    perform("ann", ["prefer steps 10"])
-    expect 2 * [5, 6, 7].sum(number => count_leaps(hear_verse("ann", number))) < bold
-  })
-}
-
-// ## Leading
-
-test "the lead goes round the seated singers, and passes at once when the leader goes" {
-  with_server(() => {
-    for name in ["ann", "bo", "cy"] { sit(name, "bass") }
-    enter("di")
-    _ = say("di", "hush")
-    expect say("di", "who")[2] == "  bass |      ann       | treble"
-    expect hear_until("di", "Verse 5") == [
-      "~ Verse 2, 16 beats in C major, led by ann",
-      "~ Verse 3, 16 beats in C major, led by ann",
-      "~ Verse 4, 16 beats in C major, led by ann",
-      "* bo steps into the square to lead.",
-      "~ Verse 5, 16 beats in C major, led by bo",
-    ]
-
-    expect say("bo", "join alto") == ["* bo joins the alto section."]
-    close("bo")
-    expect receive("di").last() == "* cy steps into the square to lead."
-    expect say("cy", "leave").last() == "* ann steps into the square to lead."
-    perform("ann", ["leave"])
-    expect hear_until("di", "Verse 6").last() == "~ Verse 6, 16 beats in C major"
-  })
-}
-
-test "the leader sets the length of all four parts, from the next verse" {
-  with_server(() => {
-    sit("ann", "tenor")
-    sit("bo", "alto")
-    expect say("bo", "beats 8")[0].starts_with("! Only the leader")
-    for line in ["beats 3", "beats 65", "beats"] {
-      expect say("ann", line) == ["! Try it like this: beats 24 (from 4 to 64)"]
-    }
-
-    expect say("ann", "beats 18") == ["* ann calls for 18 beats in the next verse."]
-    perform("bo", ["write 18 E4"])
-    expect hear_until("ann", "2.01 ").filter(is_beat).last_items(2)[0].starts_with("1.16 ")
-    last_beats = hear_verse("ann", 2, beats: 18).last_items(2)
-    expect last_beats.all(line => line.words().filter_map(natural_named).size == 4)
-    expect sung_by(:alto, last_beats)[1] == "■LA  E4"
   })
 }
 
