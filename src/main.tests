@@ -1,6 +1,7 @@
 // A scene runs the real main on a simulated network and clock. This file starts the server for one,
 // and tests the starting itself. The other scenes are in src/scenes/, by subject.
 import server/scenarios
+import ./scenes/client { saved_as, say, sit }
 
 with scenarios
 
@@ -23,5 +24,14 @@ test "a beat that's too short or too long is refused" {
     expect scenarios.run_command(
       "--listen 127.0.0.1:8091 --beat {each("0s", "9ms", "61s")}"
     ).exit_code == 2
+  })
+}
+
+test "a second server can't open a songbook that's in use, and the first goes on saving" {
+  with_server(() => {
+    sit("ann", "tenor")
+    expect say("ann", "save 1 Hope") == saved_as("Hope", 1)
+    expect scenarios.run_command("--listen 127.0.0.1:8091").exit_code == 3
+    expect say("ann", "save 1 Joy") == saved_as("Joy", 2)
   })
 }

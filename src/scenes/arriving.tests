@@ -1,6 +1,6 @@
 // Giving a name, coming in and going home.
 import tasks
-import server/scenarios { checkpoint, close, send_sigterm, wait, write_bytes }
+import server/scenarios { checkpoint, close, send_sigterm, wait, write_bytes, write_bytes_until }
 import /src/main { with_server }
 import ./client { enter, exchange, lines_of, receive, say }
 
@@ -80,6 +80,15 @@ test "a newcomer is turned away only by a rule that they were told first" (parts
     } else {
       expect answer.strip_prefix("! ") is some(rule) and told.contains(rule) and reply.is_closed()
     }
+  })
+}
+
+test "a newcomer who gives no name is sent away after a minute" {
+  with_server(() => {
+    since = checkpoint()
+    reply = write_bytes_until("newcomer", "", 2m, _ => false)
+    expect reply.bytes() == "{greeting}\n! You took too long to answer.\n" and reply.is_closed()
+    expect 60_000 <= checkpoint().at - since.at < 61_000
   })
 }
 

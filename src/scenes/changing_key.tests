@@ -100,6 +100,18 @@ test "a minor tune ends on its key note and fifth, whatever the room prefers" {
   })
 }
 
+test "a seated bass keeps its notes, even the last, when major becomes minor" {
+  with_server(() => {
+    sit("ann", "bass")
+    perform("ann", ["key A minor"])
+    _ = hear_until("ann", "2.01 ")
+    second = say("ann", "show")
+    expect second[0] == "Verse 2 in A minor"
+    expect pitches_of(scored_for(:bass, second))
+      == "C3 A2 B2 D3 D3 F3 G3 A3 G3 A3 G3 G3 A3 A3 D3 C3"
+  })
+}
+
 test "a stand-in's note that would leave its range becomes a gap, which the next verse fills" {
   with_server(() => {
     sit("ann", "tenor")

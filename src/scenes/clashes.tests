@@ -2,7 +2,7 @@
 import server/scenarios
 import /src/main { with_server }
 import /src/pitch
-import ./client { hear_verse, perform, say, sit }
+import ./client { hear_until, hear_verse, perform, say, sit }
 import ./reading { drafted, is_stand_ins, pitches_of, scored_for, sung_by }
 
 with scenarios
@@ -61,5 +61,23 @@ test "a page that's called is sung once with its clashes, which give way in the 
     expect second == scored_for(:alto, page) and second[1] == "◣fa  C4"
     expect changed_beats(second, sung_by(:alto, hear_verse("ann", 3))) == [2]
     expect say("ann", "page 1") == page
+  })
+}
+
+test "a clash on a beat that's cut off gives way once it's sung, though its writer has gone" {
+  with_server(() => {
+    sit("ann", "alto")
+    sit("bo", "tenor")
+    first = scored_for(:alto, say("ann", "show"))
+    perform("bo", ["write 11 A4"])
+    _ = say("bo", "quit")
+    perform("ann", ["beats 8"])
+    _ = hear_until("ann", "2.01 ")
+    perform("ann", ["beats 16"])
+    expect drafted("ann", :alto)[10] == "●sol G4"
+
+    third = sung_by(:alto, hear_verse("ann", 3))
+    expect pitches_of(third) == "G3 C4 E4 A4 B4 C5 B4 A4 B4 A4 D4 D4 A3 A3 B3 C4"
+    expect changed_beats(first, third) == [11]
   })
 }

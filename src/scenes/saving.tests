@@ -58,6 +58,16 @@ test "the leader saves a verse as it was sung, and it survives a power failure" 
   })
 }
 
+test "a title keeps its capitals but not its extra spaces, and a listing can be empty" {
+  with_server(() => {
+    sit("ann", "tenor")
+    enter("bo")
+    news = saved_as("Morning Light", 1)
+    expect say("ann", "SAVE 1   Morning    Light") == news and receive("bo") == news
+    expect say("ann", "book 2") == ["The songbook has 1 page."]
+  })
+}
+
 test "a title needs a letter or a digit, in any script" {
   with_server(() => {
     sit("ann", "tenor")

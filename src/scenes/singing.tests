@@ -2,7 +2,7 @@
 import server/scenarios { checkpoint }
 import /src/main { beat_length, with_server }
 import ./client { enter, hear_until, hear_verse, perform, saved_as, say, sit }
-import ./reading { sung_by }
+import ./reading { pitches_of, sung_by }
 
 with scenarios
 
@@ -49,5 +49,15 @@ test "the room remembers the thousand verses before this one" {
     for line in ["show 1", "save 1 Other"] {
       expect say("ann", line) == ["! The room remembers verses 2 to 1002."]
     }
+  })
+}
+
+test "left to themselves, the stand-ins always sing the same second verse" {
+  with_server(() => {
+    enter("ann")
+    beats = hear_verse("ann", 2)
+    expect pitches_of(sung_by(:treble, beats)) == "G4 A4 G4 A4 D5 C5 D5 B4 G4 B4 C5 D5 C5 E5 G5 G5"
+    expect pitches_of(sung_by(:alto, beats)) == "G4 F4 D4 D4 D4 F4 D4 B3 C4 B3 E4 D4 C4 A3 D4 C4"
+    expect pitches_of(sung_by(:bass, beats)) == "C3 A2 B2 A2 G2 A2 G2 B2 C3 E3 E3 G3 A3 A3 G3 C4"
   })
 }
