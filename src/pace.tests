@@ -1,16 +1,17 @@
 import tasks
 
+// Waits to have one line acted on, as a connection does.
+pub fn wait_until_admitted(source: u64) {
+  while not admit_line(source) { _ = tasks.sleep(retry_delay()) }
+}
+
 // Each address sends that many lines as fast as it may. Returns when each line was admitted.
 fn flood(addresses: Size, lines: Size) -> List<List<Duration>> {
   start = Clock.monotonic()
   tasks.map_index(addresses, source => List.filled_by(lines, _ => {
-    wait_for_turn(u64(source))
+    wait_until_admitted(u64(source))
     Clock.monotonic() - start
   }))
-}
-
-fn wait_for_turn(source: u64) {
-  while not admit_line(source) { _ = tasks.sleep(retry_delay()) }
 }
 
 test "one address gets 40 lines at once, and then 40 a second" {
@@ -32,7 +33,7 @@ test "a singer is still heard while a hundred addresses flood the room" {
   tasks.cancel_when(
     () => for _ in 0..5 {
       _ = tasks.sleep(1001ms)  // With a fixed delay, this would always be just behind the others.
-      wait_for_turn(1000)
+      wait_until_admitted(1000)
     },
     () => tasks.each_index(
       100,

@@ -2,6 +2,7 @@
 // an address of their own.
 import system { FakeDisk, FakeEnv }
 import ./metronome
+import ./slow_link { SlowLink }
 
 with Fs, Disk, FileInfo, FileControl = FakeDisk.new(), Env = FakeEnv.new(), Shared = room.new()
 
@@ -10,12 +11,8 @@ fn name_of(source: Int) -> Name { "{source}".pad_start(company.max_name_size, 'v
 
 fn longest_title(number: Int) -> Text { "\u{10400}".repeat(57) + number.zero_pad(3) }
 
-fn wait_for_turn(source: Int) {
-  while not pace.admit_line(u64(source)) { _ = tasks.sleep(pace.retry_delay()) }
-}
-
 fn come_in(source: Int) {
-  wait_for_turn(source)
+  pace.wait_until_admitted(u64(source))
   shared_state.change(Shared, (room, tx) => room.arrive(edit tx, name_of(source)))
 }
 
@@ -25,7 +22,7 @@ fn collect(source: Int) -> outboxes.Outbox {
 
 // Returns how long the line waited after the pace had let it in, or none if it was refused.
 fn type_line(source: Int, line: Str) -> Duration? {
-  wait_for_turn(source)
+  pace.wait_until_admitted(u64(source))
   start = Clock.monotonic()
   _ = collect(source)
   _ = carry_out(name_of(source), u64(source), line) catch _ { return none }
@@ -76,14 +73,14 @@ fn prepare_the_room() {
   _ = type_line(singer_source, "leave")
 }
 
-// Checks that a link of 16,000 bytes a second carries each line within 3 seconds, until canceled.
+// Checks that a slow link carries each line in time, until canceled.
 fn listen_slowly() {
   step = 50ms
-  var carried_at = Clock.monotonic()
+  var link = SlowLink()
   while tasks.sleep(step) is :woke {
     outbox = collect(listener_source)
-    carried_at = max(carried_at, Clock.monotonic()) + 1s * outbox.text.size / 16_000
-    expect not outbox.is_last and carried_at - Clock.monotonic() + step <= 3s
+    expect not outbox.is_last
+    expect link.carries_in_time(outbox.text.size, since: Clock.monotonic() - step)
   }
 }
 

@@ -3,6 +3,7 @@
 import tasks
 import server/scenarios { checkpoint, send_sigterm, write_bytes, write_bytes_until }
 import /src/main { with_server, with_server_on }
+import /src/slow_link { SlowLink }
 import ./client {
   enter, exchange, hear_until, is_beat, lines_of, longest_writes, perform, receive, say, sit,
 }
@@ -11,14 +12,12 @@ with scenarios
 
 type ShortLine = List<u8> where it.size <= 40
 
-// Listens until `last` arrives, and checks that a link of 16,000 bytes a second would have carried
-// each line within 3 seconds.
+// Listens until `last` arrives, and checks that a slow link would have carried each line in time.
 fn hear_on_slow_link(connection: Str, last: Str) -> List<Text> {
-  var heard = List<u8>(), asked_at = Clock.monotonic(), carried_at = Clock.monotonic()
+  var heard = List<u8>(), asked_at = Clock.monotonic(), link = SlowLink()
   loop {
     reply = write_bytes(connection, "", 100ms)
-    carried_at = max(carried_at, Clock.monotonic()) + 1s * reply.bytes().size / 16_000
-    expect carried_at - asked_at <= 3s and not reply.is_closed()
+    expect link.carries_in_time(reply.bytes().size, since: asked_at) and not reply.is_closed()
     asked_at = Clock.monotonic()
     heard.extend(reply.bytes())
     if reply.bytes().contains(last) { return heard.utf8_lossy().lines().map(line => "{line}") }
