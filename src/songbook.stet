@@ -25,21 +25,22 @@ fn has_letter_or_digit(title: Str) -> Bool {
   title.char_list().any(char => unicode.is_letter(char) or unicode.is_digit(char))
 }
 
-// Titles that differ only in case, in spacing or in how their accents were typed have one key.
-fn title_key(title: Str) -> Text {
+// Returns the form that titles are compared in, which leaves out their case, their spacing and how
+// their accents were typed.
+fn folded(title: Str) -> Text {
   // Unicode doesn't count the zero-width spaces as white space.
   spaced = title.replace("\u{200b}", " ").replace("\u{feff}", " ")
   unicode.name_key(unicode.words(spaced).join(" "))
 }
 
-// In Turkish, the capital of i is İ and the capital of ı is I. One key can't cover that too, or it
+// In Turkish, the capital of i is İ and the capital of ı is I. One form can't cover that too, or it
 // would make i and ı the same letter.
-fn turkish_key(title: Str) -> Text {
-  title_key(unicode.nfc(title).replace("İ", "i").replace("I", "ı"))
+fn folded_in_turkish(title: Str) -> Text {
+  folded(unicode.nfc(title).replace("İ", "i").replace("I", "ı"))
 }
 
 spec fn is_same_title(one: Title, other: Title) -> Bool {
-  title_key(one) == title_key(other) or turkish_key(one) == turkish_key(other)
+  folded(one) == folded(other) or folded_in_turkish(one) == folded_in_turkish(other)
 }
 
 // The default is for pages that were saved before there were keys.
@@ -50,8 +51,8 @@ data PageIndexes { title: store.Index<Text>, turkish_title: store.Index<Text> }
 
 PageIndexes is store.Indexes<Int, Page> {
   fn add_keys(edit self, _number: Int, page: Page) {
-    @title.add(title_key(page.title))
-    @turkish_title.add(turkish_key(page.title))
+    @title.add(folded(page.title))
+    @turkish_title.add(folded_in_turkish(page.title))
   }
 }
 
@@ -101,8 +102,8 @@ pub fn Songbook.add(edit self, page: Page) -> Int {
 }
 
 fn Songbook.first_page_titled(self, title: Title) -> Int? {
-  usual = @pages.all_with_key(indexes => indexes.title, title_key(title)).keys()
-  turkish = @pages.all_with_key(indexes => indexes.turkish_title, turkish_key(title)).keys()
+  usual = @pages.all_with_key(indexes => indexes.title, folded(title)).keys()
+  turkish = @pages.all_with_key(indexes => indexes.turkish_title, folded_in_turkish(title)).keys()
   (usual + turkish).min()
 }
 

@@ -11,7 +11,7 @@ import ./reading { drafted, is_stand_ins, pitches_of, scored_for, sung_by }
 with scenarios
 
 // The last release that had no keys saved the opening verse here.
-const keyless_songbook = embed "../keyless_songbook/"
+const songbook_from_before_keys = embed "songbooks/before_keys/"
 
 // This is how that release showed the page.
 const morning_light = """
@@ -218,7 +218,7 @@ test "help lists every key, within 80 columns" {
 }
 
 test "a page that was saved before there were keys is in C major" {
-  with_server_on(keyless_songbook, () => {
+  with_server_on(songbook_from_before_keys, () => {
     sit("ann", "tenor")
     expect say("ann", "page 1").join("\n")
       == "Page 1: \"Morning Light\", 16 beats in C major, saved by ann\n{morning_light}"

@@ -15,7 +15,7 @@ with scenarios
 const first_page_has_it: List<Text> = ["! Page 1 already has that title."]
 
 // An earlier release saved the opening verse here three times, under titles that are now refused.
-const old_songbook = embed "../old_songbook/"
+const songbook_with_refused_titles = embed "songbooks/refused_titles/"
 
 type Seconds = Int where 0 <= it <= 12
 
@@ -110,7 +110,7 @@ test "a title is the same with any kind of space, but not with none" {
 }
 
 test "a songbook that has blank and matching titles still opens, and keeps its pages" {
-  with_server_on(old_songbook, () => {
+  with_server_on(songbook_with_refused_titles, () => {
     sit("ann", "tenor")
     verse = say("ann", "show")
     headings: List<Text> = [
