@@ -21,8 +21,7 @@ pub fn consensus(stated: [Liking]) -> Liking? {
   (2 * stated.sum() + stated.size) / (2 * stated.size)
 }
 
-// This outweighs all the other costs of a note, so a stand-in never clashes if it has a choice.
-const clash_cost = 10_000
+// ## Intervals, which are counted in semitones
 
 pub fn is_clash(key: Key, one: Pitch, other: Pitch) -> Bool {
   key.interval(one, other) is 1 | 2 | 6 | 10 | 11
@@ -32,6 +31,19 @@ pub fn is_clash(key: Key, one: Pitch, other: Pitch) -> Bool {
 pub fn is_third(key: Key, one: Pitch, other: Pitch) -> Bool {
   key.interval(one, other) is 3 | 4 | 8 | 9
 }
+
+fn is_fourth(key: Key, one: Pitch, other: Pitch) -> Bool { key.interval(one, other) == 5 }
+
+// ## Chords
+
+// This outweighs all the other costs of a note, so a stand-in never clashes if it has a choice.
+const clash_cost = 10_000
+
+const unison_cost = 4                 // for each two parts on the same pitch
+const under_the_bass_cost = 40        // for each part that's lower than the bass
+const fourth_from_the_bass_cost = 12  // since a chord that stands on a fourth sounds unsettled
+const one_note_cost = 30              // for a chord that has only unisons and octaves
+const disliked_chord_cost = 6         // for each point of liking for the other kind, open or full
 
 // A section that's silent has none.
 pub fn Taste.chord_cost(self, key: Key, sounding: Parts<Pitch?>) -> Int {
@@ -43,36 +55,53 @@ pub fn Taste.chord_cost(self, key: Key, sounding: Parts<Pitch?>) -> Int {
       if is_clash(key, upper, lower) { cost += clash_cost }
       if is_third(key, upper, lower) { has_third = true }
       if key.interval(upper, lower) != 0 { is_one_note = false }
-      if upper == lower { cost += 4 }
+      if upper == lower { cost += unison_cost }
 
       // The upper parts cross freely in this music, but the bass holds the chord up.
       if lower_section is :bass {
-        if upper < lower { cost += 40 }
-        if key.interval(upper, lower) == 5 { cost += 12 }
+        if upper < lower { cost += under_the_bass_cost }
+        if is_fourth(key, upper, lower) { cost += fourth_from_the_bass_cost }
       }
     }
   }
 
-  if is_one_note { cost += 30 }
-  cost + 6 * if has_third { @open } else { strongest - @open }
+  if is_one_note { cost += one_note_cost }
+  cost + disliked_chord_cost * if has_third { @open } else { strongest - @open }
 }
 
+// ## Moves
+
+const repeat_cost = 10  // A part that stays on one note is dull to sing.
+
+// A leap is awkward if it's over an octave, or between two notes that would clash.
+const awkward_leap_cost = 60
+const awkward_leap_cost_per_letter = 8
+
+// The more that steps are liked, the less a step costs, and the more a leap does.
 pub fn Taste.move_cost(self, key: Key, from: Pitch, to: Pitch) -> Int {
   distance = (to - from).abs()
   is_awkward = distance > pitch.octave or (distance > 1 and is_clash(key, from, to))
-  if is_awkward { return 60 + 8 * distance }
+  if is_awkward {
+    return awkward_leap_cost + awkward_leap_cost_per_letter * distance
+  }
+
   match distance {
-    0 => 10  // A part that stays on one note is dull to sing.
+    0 => repeat_cost
     1 => strongest - @steps
     else => distance + @steps * (distance - 1)
   }
 }
 
+// ## Cadences
+
+const bass_off_the_key_note_cost = 60
+const outside_the_chord_cost = 80
+
 // A verse begins and ends at home, on the key's own chord with the key note in the bass.
 pub fn cadence_cost(key: Key, section: Section, sung: Pitch) -> Int {
   match key.degree(sung) {
     :key_note => 0
-    :third | :fifth => if section is :bass { 60 } else { 0 }
-    :second | :fourth | :sixth | :seventh => 80
+    :third | :fifth => if section is :bass { bass_off_the_key_note_cost } else { 0 }
+    :second | :fourth | :sixth | :seventh => outside_the_chord_cost
   }
 }
