@@ -179,9 +179,21 @@ pub fn Room.sing_beat(edit self, edit tx: Tx) {
   claim every section: Section {
     is_occupied = any visitor in @company.visitors { visitor.seat == section }
     if old @song.is_on_last_beat() and old @song.is_called {
-      stand_ins.keeps_supplied(old @song.draft, @song.verse.chords, @song.verse.key, section)
+      stand_ins.keeps_notes(
+        old @song.draft,
+        @song.verse.chords,
+        @song.verse.key,
+        section,
+        :everything,
+      )
     } else if old @song.is_on_last_beat() and is_occupied {
-      stand_ins.keeps_unless_clashing(old @song.draft, @song.verse.chords, @song.verse.key, section)
+      stand_ins.keeps_notes(
+        old @song.draft,
+        @song.verse.chords,
+        @song.verse.key,
+        section,
+        :unless_clashing,
+      )
     }
   }
 

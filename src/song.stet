@@ -4,7 +4,7 @@ import ./keys { Key }
 import ./pitch { Pitch, Shift }
 import ./refusal { Refusal }
 import ./score { Chord, Note, Parts, Section, Sketch }
-import ./stand_ins
+import ./stand_ins { Keeping }
 import ./taste { Taste }
 
 pub const min_beats = 4
@@ -228,7 +228,7 @@ pub fn Song.new() -> Song {
   draft = score.opening_tune()
   if draft.is_empty() { panic("the opening tune has notes") }
   key = keys.c_major
-  chords = stand_ins.harmonize(draft, key, score.parts_by(_ => false), taste.customary, 1)
+  chords = stand_ins.harmonize(draft, key, stand_ins.keeping_nothing, taste.customary, 1)
   Song {
     verse: Verse { number: 1, key, chords },
     draft_key: key,
@@ -372,8 +372,7 @@ pub fn Song.call(edit self, chords: [Chord], key: Key) {
   @is_called = true
 }
 
-// Moves on by a beat. Stand-ins keep out of the sections that are `occupied`, except to fill gaps
-// and to replace their own notes that clash with a person's.
+// Moves on by a beat. After the last, the stand-ins complete the draft, and it becomes the verse.
 pub fn Song.advance(edit self, occupied: Parts<Bool>, liked: Taste) {
   // The next verse has all that people wrote, and it stays in the draft for the verses after that.
   claim if old @is_on_last_beat() {
@@ -392,23 +391,19 @@ pub fn Song.advance(edit self, occupied: Parts<Bool>, liked: Taste) {
 
   // Stand-ins change nothing in a page that's been called, and in an occupied section only their
   // own notes that clash with a person's.
+  spec promised = score.parts_by(section => {
+    if old @is_called { return Keeping.everything }
+    if occupied.at(section) { Keeping.unless_clashing } else { Keeping.nothing }
+  })
+
   claim every section: Section {
-    if old @is_on_last_beat() and old @is_called {
-      stand_ins.keeps_supplied(old @draft, @verse.chords, @verse.key, section)
-    } else if old @is_on_last_beat() and occupied.at(section) {
-      stand_ins.keeps_unless_clashing(old @draft, @verse.chords, @verse.key, section)
+    if old @is_on_last_beat() {
+      stand_ins.keeps_notes(old @draft, @verse.chords, @verse.key, section, promised.at(section))
     }
   }
 
   claim if old @is_on_last_beat() {
-    left_alone = score.parts_by(section => old @is_called or occupied.at(section))
-    given = if old @is_called {
-      old @draft
-    } else {
-      stand_ins.without_clashes(old @draft, @verse.key)
-    }
-
-    stand_ins.ends_at_home(given, @verse.chords, @verse.key, left_alone)
+    stand_ins.ends_at_home(old @draft, @verse.chords, @verse.key, promised)
   }
 
   if not @is_on_last_beat() {
@@ -417,11 +412,17 @@ pub fn Song.advance(edit self, occupied: Parts<Bool>, liked: Taste) {
   }
 
   number = @verse.number + 1
-  held = score.parts_by(section => @is_called or occupied.at(section))
-  if not @is_called { @draft = stand_ins.without_clashes(@draft, @draft_key) }
-  chords = stand_ins.harmonize(@draft, @draft_key, held, liked, seed: number)
+  keeping = score.parts_by(section => keeping_for(@is_called, occupied.at(section)))
+  chords = stand_ins.harmonize(@draft, @draft_key, keeping, liked, seed: number)
   @draft = chords.map(score.sketch_of)
   @verse = Verse { number, key: @draft_key, chords }
   @beat = 0
   @is_called = false
+}
+
+// A page that's been called is sung as it was saved, and a seated singer keeps the line they know.
+table keeping_for(is_called: Bool, is_occupied: Bool) -> Keeping {
+  true  | _     => :everything
+  false | true  => :unless_clashing
+  false | false => :nothing
 }

@@ -96,7 +96,13 @@ test "beats that are cut come back as they were, and new ones are filled in ever
 // Eight beats with a person's tune in the treble, which the stand-ins harmonized to another taste.
 fn saved_page() -> List<Chord> {
   draft = List.filled(8, Parts { ..score.blank, treble: high_c })
-  stand_ins.harmonize(draft, keys.c_major, nobody, Taste { open: 0, steps: 0 }, 99)
+  stand_ins.harmonize(
+    draft,
+    keys.c_major,
+    stand_ins.keeping_nothing,
+    Taste { open: 0, steps: 0 },
+    99,
+  )
 }
 
 test "lengthening a page that was called brings back nothing of the tune before it" {

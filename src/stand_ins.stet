@@ -25,144 +25,29 @@ const range_size = 11
 
 claim every section: Section { section.lowest + range_size - 1 == section.highest }
 
-// No stand-in's note sounds outside its section's range.
-pub spec fn is_within_ranges(chords: [Chord], key: Key) -> Bool {
-  every chord in chords {
-    every section: Section {
-      if chord.at(section) is :supplied(sung) { section.has_in_range(key.tone(sung)) }
-    }
-  }
-}
+// Which of its own notes a section's stand-in keeps from the draft. People's notes are always kept,
+// and a stand-in's that's out of range never is. It chooses afresh wherever no note is kept.
+pub type Keeping = nothing | unless_clashing | everything
 
-// Every note and rest that a person wrote in `draft` is in `chords`, on the same beat, and nothing
-// else there passes for a person's.
-pub spec fn keeps_writing(draft: [Sketch], chords: [Chord]) -> Bool {
-  chords.size == draft.size and every beat in 0..draft.size {
-    every section: Section {
-      match draft[beat].at(section) {
-        some(:written(_)) | some(:rest) => draft[beat].at(section) == chords[beat].at(section)
-        some(:supplied(_)) | none => chords[beat].at(section) is :supplied(_)
-      }
-    }
-  }
-}
+pub const keeping_nothing = score.parts_by(_ => Keeping.nothing)
 
-// Every stand-in's note that `draft` has in this section is in `chords`, on the same beat. The
-// exception is one that's out of range, which only a page saved under other ranges could bring.
-pub spec fn keeps_supplied(draft: [Sketch], chords: [Chord], key: Key, section: Section) -> Bool {
-  chords.size == draft.size and every beat in 0..draft.size {
-    if draft[beat].at(section) is some(:supplied(sung)) and section.has_in_range(key.tone(sung)) {
-      chords[beat].at(section) == :supplied(sung)
-    }
-  }
-}
-
-// The section has a stand-in's note that's 1, 2, 6, 10 or 11 semitones from a person's on this
-// beat, ignoring octaves.
-spec fn clashes_with_a_person(sketch: Sketch, key: Key, section: Section) -> Bool {
-  sketch.at(section) is some(:supplied(sung)) and any other: Section {
-    sketch.at(other) is some(:written(own))
-      and (key.tone(sung).sound() - key.tone(own).sound()).abs() % 12 is 1 | 2 | 6 | 10 | 11
-  }
-}
-
-// This is like `keeps_supplied`, but a note that clashes with a person's may have been replaced.
-pub spec fn keeps_unless_clashing(
-  draft: [Sketch],
-  chords: [Chord],
-  key: Key,
-  section: Section,
-) -> Bool {
-  chords.size == draft.size and every beat in 0..draft.size {
-    if draft[beat].at(section) is some(:supplied(sung)) and section.has_in_range(key.tone(sung)) {
-      chords[beat].at(section) == :supplied(sung)
-        or clashes_with_a_person(draft[beat], key, section)
-    }
-  }
-}
-
-// The stand-in chooses this note, since there's none there that it has to leave alone.
-spec fn is_chosen(sketch: Sketch, key: Key, held: Parts<Bool>, section: Section) -> Bool {
-  match sketch.at(section) {
-    some(:written(_)) | some(:rest) => false
-    some(:supplied(sung)) => not (held.at(section) and section.has_in_range(key.tone(sung)))
-    none => true
-  }
-}
-
-// If every note that has to be left alone on this beat is in the key's chord, so is one that's
-// chosen. The bass's is then the key note, and in a minor key none is the third.
-spec fn is_fit_ending(
-  note: Note,
-  sketch: Sketch,
-  key: Key,
-  held: Parts<Bool>,
-  section: Section,
-) -> Bool {
-  is_led_away = any other: Section {
-    not is_chosen(sketch, key, held, other)
-      and sketch.at(other) is some(:written(kept) | :supplied(kept))
-      and key.degree(kept) is :second | :fourth | :sixth | :seventh
-  }
-
-  if is_led_away or not is_chosen(sketch, key, held, section) { return true }
-  note is :supplied(sung)
-    and key.degree(sung) is :key_note | :third | :fifth
-    and (section != :bass or key.degree(sung) == :key_note)
-    and (key.mode != :minor or key.degree(sung) != :third)
-}
-
-pub spec fn ends_at_home(draft: [Sketch], chords: [Chord], key: Key, held: Parts<Bool>) -> Bool {
-  sketch = draft.last() else return true
-  chord = chords.last() else return false
-  every section: Section { is_fit_ending(chord.at(section), sketch, key, held, section) }
-}
-
-// Leaves a gap in place of each stand-in's note that clashes with a person's.
-pub fn without_clashes(draft: [Sketch], key: Key) -> List<Sketch> {
-  claim result.size == draft.size and every beat in 0..draft.size {
-    every section: Section {
-      result[beat].at(section)
-        == if clashes_with_a_person(draft[beat], key, section) {
-          none
-        } else {
-          draft[beat].at(section)
-        }
-    }
-  }
-
-  draft.map(sketch => score.parts_by(section => {
-    if must_give_way(sketch, key, section) { none } else { sketch.at(section) }
-  }))
-}
-
-fn must_give_way(sketch: Sketch, key: Key, section: Section) -> Bool {
-  claim result == clashes_with_a_person(sketch, key, section)
-
-  some(:supplied(sung)) = sketch.at(section) else return false
-  Section.all.any(
-    other => sketch.at(other) is some(:written(own)) and taste.is_clash(key, sung, own)
-  )
-}
-
-// Completes a draft. In a section that's `held`, earlier stand-in notes stay too, and only the gaps
-// are filled. The same seed gives the same music.
+// Completes a draft. The same seed gives the same music.
 pub fn harmonize(
   draft: [Sketch],
   key: Key,
-  held: Parts<Bool>,
+  keeping: Parts<Keeping>,
   liked: Taste,
   seed: Int,
 ) -> List<Chord> {
   claim is_within_ranges(result, key)
   claim keeps_writing(draft, result)
-  claim ends_at_home(draft, result, key, held)
+  claim ends_at_home(draft, result, key, keeping)
   claim every section: Section {
-    if held.at(section) { keeps_supplied(draft, result, key, section) }
+    keeps_notes(draft, result, key, section, keeping.at(section))
   }
 
   allowed = List.filled_by(draft.size, beat => score.parts_by(section => {
-    allowed_notes(draft[beat], key, section, held, is_last: beat == draft.size - 1)
+    allowed_notes(draft[beat], key, section, keeping, is_last: beat == draft.size - 1)
   }))
 
   picks = compose(allowed, key, liked, seed)
@@ -177,30 +62,56 @@ fn allowed_notes(
   sketch: Sketch,
   key: Key,
   section: Section,
-  held: Parts<Bool>,
+  keeping: Parts<Keeping>,
   is_last: Bool,
 ) -> List<Note> {
   claim every note in result {
-    if is_chosen(sketch, key, held, section) {
-      note is :supplied(sung) and section.has_in_range(key.tone(sung))
-    } else {
+    if is_kept(sketch, key, section, keeping.at(section)) {
       sketch.at(section) == note
+    } else {
+      note is :supplied(sung) and section.has_in_range(key.tone(sung))
     }
   }
 
   claim if is_last {
-    every note in result { is_fit_ending(note, sketch, key, held, section) }
+    every note in result { is_fit_ending(note, sketch, key, section, keeping) }
   }
 
   // The rules never leave a section with nothing to sing, which would stop the song.
   claim not result.is_empty()
 
-  if settled_note(sketch, key, section, held) is some(note) { return [note] }
+  if kept_note(sketch, key, section, keeping.at(section)) is some(note) { return [note] }
   is_home = is_last
-    and Section.all.all(other => fits_home_chord(key, settled_note(sketch, key, other, held)))
+    and Section.all.all(
+      other => fits_home_chord(key, kept_note(sketch, key, other, keeping.at(other)))
+    )
   range_of(key, section)
     .filter(sung => not is_home or may_end_on(key.degree(sung), section, key.mode))
     .map(sung => Note.supplied(sung))
+}
+
+// Returns none if the stand-in has to choose a note.
+fn kept_note(sketch: Sketch, key: Key, section: Section, keeping: Keeping) -> Note? {
+  claim result == if is_kept(sketch, key, section, keeping) { sketch.at(section) } else { none }
+
+  note = try sketch.at(section)
+  :supplied(sung) = note else return note
+  stays = match keeping {
+    :nothing => false
+    :unless_clashing => not must_give_way(sketch, key, section)
+    :everything => true
+  }
+
+  if stays and section.has_in_range(key.tone(sung)) { note } else { none }
+}
+
+fn must_give_way(sketch: Sketch, key: Key, section: Section) -> Bool {
+  claim result == clashes_with_a_person(sketch, key, section)
+
+  some(:supplied(sung)) = sketch.at(section) else return false
+  Section.all.any(
+    other => sketch.at(other) is some(:written(own)) and taste.is_clash(key, sung, own)
+  )
 }
 
 fn fits_home_chord(key: Key, note: Note?) -> Bool {
@@ -228,16 +139,6 @@ fn range_of(key: Key, section: Section) -> List<Pitch> {
   spec above_lowest = 1 + (home - section.lowest - 1).floor_mod(pitch.octave)
   prove key.degree(letters[above_lowest]) is :key_note
   letters.filter(sung => section.has_in_range(key.tone(sung)))
-}
-
-// Returns the note that the stand-in has to leave alone, if there is one.
-fn settled_note(sketch: Sketch, key: Key, section: Section, held: Parts<Bool>) -> Note? {
-  note = try sketch.at(section)
-  match note {
-    :written(_) | :rest => note
-    :supplied(sung) if held.at(section) and section.has_in_range(key.tone(sung)) => note
-    :supplied(_) => none
-  }
 }
 
 // ## The search
@@ -335,4 +236,99 @@ fn Options.cost(self, from: Pitch?, choice: Choice, key: Key, liked: Taste) -> I
   end = choice.sung else return choice.cost
   in_lockstep = @other_moves.count(move => move == end - start)
   choice.cost + liked.move_cost(key, start, end) + lockstep_cost * in_lockstep
+}
+
+// ## Terms for claims
+
+// No stand-in's note sounds outside its section's range.
+pub spec fn is_within_ranges(chords: [Chord], key: Key) -> Bool {
+  every chord in chords {
+    every section: Section {
+      if chord.at(section) is :supplied(sung) { section.has_in_range(key.tone(sung)) }
+    }
+  }
+}
+
+// Every note and rest that a person wrote in `draft` is in `chords`, on the same beat, and nothing
+// else there passes for a person's.
+pub spec fn keeps_writing(draft: [Sketch], chords: [Chord]) -> Bool {
+  chords.size == draft.size and every beat in 0..draft.size {
+    every section: Section {
+      match draft[beat].at(section) {
+        some(:written(_)) | some(:rest) => draft[beat].at(section) == chords[beat].at(section)
+        some(:supplied(_)) | none => chords[beat].at(section) is :supplied(_)
+      }
+    }
+  }
+}
+
+// The section has a stand-in's note that's 1, 2, 6, 10 or 11 semitones from a person's on this
+// beat, ignoring octaves.
+spec fn clashes_with_a_person(sketch: Sketch, key: Key, section: Section) -> Bool {
+  sketch.at(section) is some(:supplied(sung)) and any other: Section {
+    sketch.at(other) is some(:written(own))
+      and (key.tone(sung).sound() - key.tone(own).sound()).abs() % 12 is 1 | 2 | 6 | 10 | 11
+  }
+}
+
+// The section has a note on this beat that has to be kept. Only a page that was saved under other
+// ranges could bring a stand-in's note that's out of range.
+spec fn is_kept(sketch: Sketch, key: Key, section: Section, keeping: Keeping) -> Bool {
+  match sketch.at(section) {
+    some(:written(_)) | some(:rest) => true
+    some(:supplied(sung)) => section.has_in_range(key.tone(sung))
+      and (keeping is :everything
+        or (keeping is :unless_clashing and not clashes_with_a_person(sketch, key, section)))
+    none => false
+  }
+}
+
+// Every note of this section that has to be kept from `draft` is in `chords`, on the same beat.
+pub spec fn keeps_notes(
+  draft: [Sketch],
+  chords: [Chord],
+  key: Key,
+  section: Section,
+  keeping: Keeping,
+) -> Bool {
+  chords.size == draft.size and every beat in 0..draft.size {
+    if is_kept(draft[beat], key, section, keeping) {
+      draft[beat].at(section) == chords[beat].at(section)
+    }
+  }
+}
+
+// If every note that's kept on this beat is in the key's chord, so is one that's chosen. The bass's
+// is then the key note, and in a minor key none is the third.
+spec fn is_fit_ending(
+  note: Note,
+  sketch: Sketch,
+  key: Key,
+  section: Section,
+  keeping: Parts<Keeping>,
+) -> Bool {
+  is_led_away = any other: Section {
+    is_kept(sketch, key, other, keeping.at(other))
+      and sketch.at(other) is some(:written(kept) | :supplied(kept))
+      and key.degree(kept) is :second | :fourth | :sixth | :seventh
+  }
+
+  if is_led_away or is_kept(sketch, key, section, keeping.at(section)) { return true }
+  note is :supplied(sung)
+    and key.degree(sung) is :key_note | :third | :fifth
+    and (section != :bass or key.degree(sung) == :key_note)
+    and (key.mode != :minor or key.degree(sung) != :third)
+}
+
+pub spec fn ends_at_home(
+  draft: [Sketch],
+  chords: [Chord],
+  key: Key,
+  keeping: Parts<Keeping>,
+) -> Bool {
+  sketch = draft.last() else return true
+  chord = chords.last() else return false
+  every section: Section {
+    is_fit_ending(chord.at(section), sketch, key, section, keeping)
+  }
 }

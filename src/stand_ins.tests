@@ -1,5 +1,3 @@
-const nobody = score.parts_by(_ => false)
-
 fn part(chords: [Chord], section: Section) -> List<Pitch> {
   chords.filter_map(chord => chord.at(section).pitch())
 }
@@ -17,7 +15,9 @@ fn sing(liked: Taste, key: Key = keys.c_major) -> List<Chord> {
     Parts { ..sketch, tenor: Note.written(sung + letters) }
   })
 
-  List.filled_by(10, seed => harmonize(draft, key, nobody, liked, seed)).flat_map(verse => verse)
+  List
+    .filled_by(10, seed => harmonize(draft, key, keeping_nothing, liked, seed))
+    .flat_map(verse => verse)
 }
 
 fn count_open_chords(chords: [Chord], key: Key) -> Int {
@@ -62,8 +62,13 @@ test "the stand-ins seldom move in lockstep with the tune" {
 }
 
 test "a tune that's made up from nothing covers some ground" {
-  chords =
-    harmonize(List.filled(16, score.blank), keys.c_major, nobody, taste.customary, each(0..10))
+  chords = harmonize(
+    List.filled(16, score.blank),
+    keys.c_major,
+    keeping_nothing,
+    taste.customary,
+    each(0..10),
+  )
   expect Set.of(part(chords, :tenor)).size >= 5
 }
 
@@ -80,16 +85,17 @@ test "stand-ins never clash with a lone tune, however wild" (
     none
   }))
 
-  chords = harmonize(draft, key, nobody, liked, seed)
+  chords = harmonize(draft, key, keeping_nothing, liked, seed)
   expect part(chords, section) == tune
   expect not chords.any(chord => any_pair(chord, (one, other) => taste.is_clash(key, one, other)))
 }
 
-test "a held section keeps its notes while the others move" {
-  first = harmonize(score.opening_tune(), keys.c_major, nobody, Taste { open: 10, steps: 10 }, 1)
+test "one section keeps its notes while the others move" {
+  first =
+    harmonize(score.opening_tune(), keys.c_major, keeping_nothing, Taste { open: 10, steps: 10 }, 1)
   draft = first.map(score.sketch_of)
-  second =
-    harmonize(draft, keys.c_major, Parts { ..nobody, alto: true }, Taste { open: 0, steps: 0 }, 2)
+  keeping = Parts { ..keeping_nothing, alto: each(Keeping.unless_clashing, Keeping.everything) }
+  second = harmonize(draft, keys.c_major, keeping, Taste { open: 0, steps: 0 }, 2)
   expect part(second, :alto) == part(first, :alto)
   expect part(second, :treble) != part(first, :treble)
 }
@@ -97,11 +103,11 @@ test "a held section keeps its notes while the others move" {
 test "any draft can be completed" (
   draft: [Sketch],
   key: Key,
-  held: Parts<Bool>,
+  keeping: Parts<Keeping>,
   liked: Taste,
   seed: Int,
 ) {
-  expect harmonize(draft, key, held, liked, seed).size == draft.size
+  expect harmonize(draft, key, keeping, liked, seed).size == draft.size
 }
 
 fn ranges_in(name: Str) -> List<Text> {
@@ -124,16 +130,17 @@ fn above_key_note(key: Key, sung: Pitch) -> Int {
   (key.tone(sung).sound() - home.sound()).floor_mod(12)
 }
 
-test "however a verse gets there, it ends at home unless a note that's left alone is outside it" (
+test "however a verse gets there, it ends at home unless a note that's kept is outside it" (
   before: [Sketch; 2],
   last: Sketch,
   key: Key,
-  held: Parts<Bool>,
+  keeping: Parts<Keeping>,
   liked: Taste,
   seed: Int,
 ) {
-  ending = harmonize([before[0], before[1], last], key, held, liked, seed)[2]
-  kept = Section.all.filter(section => settled_note(last, key, section, held) is not none)
+  ending = harmonize([before[0], before[1], last], key, keeping, liked, seed)[2]
+  kept =
+    Section.all.filter(section => kept_note(last, key, section, keeping.at(section)) is not none)
   home_chord = [0, if key.mode is :major { 4 } else { 3 }, 7]
   kept_notes = kept.filter_map(section => ending.at(section).pitch())
   if kept_notes.any(sung => not home_chord.has(above_key_note(key, sung))) { return }
@@ -148,6 +155,6 @@ test "a tune that ends away from home gets a chord that suits it" {
   key = each(keys.all())
   sung = pitch.of(each(pitch.Letter.all), 4)
   draft = [score.blank, Parts { ..score.blank, tenor: Note.written(sung) }]
-  ending = harmonize(draft, key, nobody, taste.customary, 1)[1]
+  ending = harmonize(draft, key, keeping_nothing, taste.customary, 1)[1]
   expect not any_pair(ending, (one, other) => taste.is_clash(key, one, other))
 }
