@@ -344,12 +344,12 @@ pub fn Room.answer(edit self, edit tx: Tx, name: Name, request: Request) {
       @company.has_seated(name, section) and @song.has_cleared(old @song, section)
     }
     :shift_part(shift) if succeeds => any section: Section {
-      @company.has_seated(name, section) and @song.is_shifted(old @song, section, shift)
+      @company.has_seated(name, section) and @song.has_moved(old @song, :by_octave(section, shift))
     }
     :resize(beats) if succeeds => @song.draft.size == beats
       and @song.has_same_writing(old @song)
       and @song.is_called == old @song.is_called
-    :change_key(key) if succeeds => @song.draft_key == key and @song.is_transposed(old @song)
+    :change_key(key) if succeeds => @song.has_moved(old @song, :to_key(key))
     else => @song == old @song
   }
 
@@ -388,7 +388,7 @@ pub fn Room.answer(edit self, edit tx: Tx, name: Name, request: Request) {
   // They can always move it by an octave too, so long as people's notes would stay on the scale.
   claim if request is :shift_part(shift) {
     succeeds == any section: Section {
-      @company.has_seated(name, section) and (old @song).can_shift(section, shift)
+      @company.has_seated(name, section) and (old @song).can_move(:by_octave(section, shift))
     }
   }
 
@@ -397,7 +397,7 @@ pub fn Room.answer(edit self, edit tx: Tx, name: Name, request: Request) {
 
   // The same goes for the key, so long as people's notes would stay on the scale.
   claim if request is :change_key(key) {
-    succeeds == (old @rota.leader() == name and (old @song).fits_in(key))
+    succeeds == (old @rota.leader() == name and (old @song).can_move(:to_key(key)))
   }
 
   match request {
@@ -437,7 +437,7 @@ pub fn Room.answer(edit self, edit tx: Tx, name: Name, request: Request) {
     :shift_part(shift) => {
       section = @company.seat_of(name)
       gaps_before = @song.gaps_in(section)
-      @song.shift_part(section, shift)
+      @song.move_notes(:by_octave(section, shift))
       part = "the next verse's {section.name}"
       loss = display.new_gaps_text(@song.gaps_in(section) - gaps_before)
       @outboxes.tell_everyone(edit tx, "* {name} moves {part} {shift.name} an octave.{loss}")
@@ -454,7 +454,7 @@ pub fn Room.answer(edit self, edit tx: Tx, name: Name, request: Request) {
     }
     :change_key(key) => {
       @check_leader(name)
-      @song.change_key(key)
+      @song.move_notes(:to_key(key))
       @outboxes.tell_everyone(edit tx, "* {name} pitches the next verse in {key.name()}.")
     }
   }

@@ -1,5 +1,7 @@
 // The song as it circles: the verse that's being sung, and the draft of the next one. Edits go into
 // the draft, and only the turn of a verse makes music of it.
+part moves
+
 import ./keys { Key }
 import ./pitch { Pitch, Shift }
 import ./refusal { Refusal }
@@ -30,13 +32,11 @@ pub type Song {
     @verse == old @verse or (old @is_on_last_beat() and @beat == 0)
   }
 
-  // Only a write, a clear, a call, a new key or a new octave changes what people wrote.
-  claim every method except [write, clear, call, change_key, shift_part] {
-    @has_same_writing(old self)
-  }
+  // Only a write, a clear, a call or a move changes what people wrote.
+  claim every method except [write, clear, call, move_notes] { @has_same_writing(old self) }
 
   // The key lasts until it's changed.
-  claim every method except [call, change_key] { @draft_key == old @draft_key }
+  claim every method except [call, move_notes] { @draft_key == old @draft_key }
 
   // A page that's been called stays called until a verse begins.
   claim every method except [advance] {
@@ -74,147 +74,6 @@ pub spec fn Song.has_cleared(self, before: Song, section: Section) -> Bool {
         now[beat].at(part) == if part == section { none } else { was[beat].at(part) }
       }
     }
-}
-
-// Every note, even one that's cut off, has moved from the old key to the new on its own beat.
-pub spec fn Song.is_transposed(self, before: Song) -> Bool {
-  are_moved(before.draft, @draft, before.draft_key, @draft_key)
-    and are_moved(before.cut_beats, @cut_beats, before.draft_key, @draft_key)
-    and @is_called == before.is_called
-}
-
-spec fn are_moved(was: [Sketch], now: [Sketch], from: Key, to: Key) -> Bool {
-  now.size == was.size and every beat in 0..now.size {
-    every section: Section {
-      is_moved(was[beat].at(section), now[beat].at(section), section, from, to)
-    }
-  }
-}
-
-spec fn is_moved(was: Note?, now: Note?, section: Section, from: Key, to: Key) -> Bool {
-  letters = to.signature.height - from.signature.height
-  match was {
-    some(:written(sung)) => now is some(:written(moved))
-      and moved == sung + letters
-      and to.syllable(moved) == from.syllable(sung)
-    some(:supplied(sung))
-      if Pitch.of(sung + letters) is some(moved) and section.has_in_range(to.tone(moved)) =>
-        now == Note.supplied(moved) and to.syllable(moved) == from.syllable(sung)
-    some(:supplied(_)) | none => now is none
-    some(:rest) => now == Note.rest
-  }
-}
-
-// People's notes are as they were, on the same beats and syllables, apart from the key's height.
-spec fn Song.has_same_tune(self, first: Song) -> Bool {
-  every beat: Int {
-    every section: Section {
-      was = first.writing_at(beat, section)
-      is_moved(was, @writing_at(beat, section), section, first.draft_key, @draft_key)
-    }
-  }
-}
-
-// However often the key changes, people's notes keep their beats and syllables, and going back to
-// the first key gives their pitches back exactly. This is the step from one change to the next.
-pub proof fn changes_of_key_keep_the_tune(first: Song, before: Song, after: Song) {
-  require before == first or before.has_same_tune(first)
-  require after.is_transposed(before)
-  claim after.has_same_tune(first)
-  claim if after.draft_key == first.draft_key { after.has_same_writing(first) }
-}
-
-// In that key, every note that a person wrote would still be from C0 to B8.
-pub spec fn Song.fits_in(self, key: Key) -> Bool {
-  letters = key.signature.height - @draft_key.signature.height
-  every sketch in @draft + @cut_beats {
-    every section: Section {
-      if sketch.at(section) is some(:written(sung)) { 0 <= sung + letters <= pitch.highest }
-    }
-  }
-}
-
-// Every note of the section, even one that's cut off, has moved by an octave on its own beat, and
-// all else is as it was.
-pub spec fn Song.is_shifted(self, before: Song, section: Section, shift: Shift) -> Bool {
-  are_shifted(before.draft, @draft, section, shift, @draft_key)
-    and are_shifted(before.cut_beats, @cut_beats, section, shift, @draft_key)
-    and @draft_key == before.draft_key
-    and @is_called == before.is_called
-}
-
-spec fn are_shifted(
-  was: [Sketch],
-  now: [Sketch],
-  section: Section,
-  shift: Shift,
-  key: Key,
-) -> Bool {
-  now.size == was.size and every beat in 0..now.size {
-    every part: Section {
-      if part == section {
-        is_note_shifted(was[beat].at(part), now[beat].at(part), section, shift, key)
-      } else {
-        now[beat].at(part) == was[beat].at(part)
-      }
-    }
-  }
-}
-
-spec fn is_note_shifted(was: Note?, now: Note?, section: Section, shift: Shift, key: Key) -> Bool {
-  match was {
-    some(:written(sung)) => now is some(:written(moved)) and is_octave(sung, moved, shift, key)
-    some(:supplied(sung))
-      if Pitch.of(octave_from(sung, shift)) is some(moved)
-        and section.has_in_range(key.tone(moved)) =>
-          now == Note.supplied(moved) and is_octave(sung, moved, shift, key)
-    some(:supplied(_)) | none => now is none
-    some(:rest) => now == Note.rest
-  }
-}
-
-spec fn octave_from(sung: Pitch, shift: Shift) -> Int {
-  if shift is :up { sung + 7 } else { sung - 7 }
-}
-
-// It's the same letter and syllable, and it sounds twelve semitones away.
-spec fn is_octave(sung: Pitch, moved: Pitch, shift: Shift, key: Key) -> Bool {
-  moved == octave_from(sung, shift)
-    and key.syllable(moved) == key.syllable(sung)
-    and key.tone(moved).sound() - key.tone(sung).sound() == if shift is :up { 12 } else { -12 }
-}
-
-// Moving a part back gives people's pitches back exactly.
-pub proof fn moving_back_restores_the_writing(
-  first: Song,
-  moved: Song,
-  back: Song,
-  section: Section,
-  there: Shift,
-  home: Shift,
-) {
-  require there != home
-  require moved.is_shifted(first, section, there) and back.is_shifted(moved, section, home)
-  claim back.has_same_writing(first)
-}
-
-// Nothing stops a part from being moved back.
-pub proof fn a_part_can_be_moved_back(
-  first: Song,
-  moved: Song,
-  section: Section,
-  there: Shift,
-  home: Shift,
-) {
-  require there != home and moved.is_shifted(first, section, there)
-  claim moved.can_shift(section, home)
-}
-
-// An octave away, every note that a person wrote in the section would still be from C0 to B8.
-pub spec fn Song.can_shift(self, section: Section, shift: Shift) -> Bool {
-  every sketch in @draft + @cut_beats {
-    if sketch.at(section) is some(:written(sung)) { 0 <= octave_from(sung, shift) <= pitch.highest }
-  }
 }
 
 // The draft has exactly the notes of `chords`, with no gaps.
@@ -304,57 +163,6 @@ pub fn Song.resize(edit self, beats: Length) {
   @draft.extend(@cut_beats)
   @draft.grow_to(beats, score.blank)
   @cut_beats = @draft.split_off(beats)
-}
-
-// Moves the whole draft to another key, including the beats that are cut off.
-pub fn Song.change_key(edit self, key: Key) {
-  claim @verse == old @verse and @beat == old @beat
-  claim succeeds == (old self).fits_in(key)
-  claim if succeeds { @draft_key == key and @is_transposed(old self) } else { self == old self }
-
-  draft = transpose(@draft, @draft_key, key)
-  @cut_beats = transpose(@cut_beats, @draft_key, key)
-  @draft = draft
-  @draft_key = key
-}
-
-fn transpose(sketches: [Sketch], from: Key, to: Key) -> List<Sketch> {
-  letters = to.signature.height - from.signature.height
-  sketches.map(
-    sketch => score.parts_by(section => move_note(try sketch.at(section), section, letters, to))
-  )
-}
-
-// Moves one section of the draft by an octave, including the beats that are cut off.
-pub fn Song.shift_part(edit self, section: Section, shift: Shift) {
-  claim @verse == old @verse and @beat == old @beat
-  claim succeeds == (old self).can_shift(section, shift)
-  claim if succeeds { @is_shifted(old self, section, shift) } else { self == old self }
-
-  draft = shifted(@draft, section, shift, @draft_key)
-  @cut_beats = shifted(@cut_beats, section, shift, @draft_key)
-  @draft = draft
-}
-
-fn shifted(sketches: [Sketch], section: Section, shift: Shift, key: Key) -> List<Sketch> {
-  claim if succeeds { are_shifted(sketches, result, section, shift, key) }
-
-  sketches.map(sketch => score.parts_by(part => {
-    note = try sketch.at(part)
-    if part == section { move_note(note, section, shift.letters, key) } else { note }
-  }))
-}
-
-// Returns none, which is a gap, for a stand-in's note that would leave its range.
-fn move_note(note: Note, section: Section, letters: Int, key: Key) -> Note? {
-  match note {
-    :written(sung) => Note.written(Pitch.of(sung + letters) else fail Refusal.off_the_scale)
-    :supplied(sung) => {
-      moved = try Pitch.of(sung + letters)
-      if section.has_in_range(key.tone(moved)) { Note.supplied(moved) } else { none }
-    }
-    :rest => note
-  }
 }
 
 // Replaces the draft with a saved verse. The stand-ins sing it once as it was saved, and after that

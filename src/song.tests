@@ -57,7 +57,7 @@ test "a stand-in's note that clashes with a person's is chosen just as a gap the
 ) {
   var song = Song()
   song.clear(:tenor)
-  song.change_key(key)
+  song.move_notes(:to_key(key))
   song.resize(4)
   song.finish_verse()
   song.write(writer, 0, tune.map(sung => some(Note.written(sung))))
@@ -125,8 +125,8 @@ test "an edit to a page that was called leaves the rest of it to be sung as it w
 test "going back to the first key gives people's pitches back" (changes: [Key]) {
   var song = Song()
   song.resize(4)
-  for key in changes { song.change_key(key) }
-  song.change_key(keys.c_major)
+  for key in changes { song.move_notes(:to_key(key)) }
+  song.move_notes(:to_key(keys.c_major))
   song.resize(16)
   expect song.draft.map(sketch => sketch.tenor) == score.opening_tune().map(sketch => sketch.tenor)
 }
@@ -137,7 +137,7 @@ test "a key that would take a person's note off either end of the scale changes 
   song.write(:bass, each(3, 15), [Note.written(sung)])
   song.resize(4)
   before = song
-  expect song.change_key(keys.named(name)) fails :off_the_scale
+  expect song.move_notes(:to_key(keys.named(name))) fails :off_the_scale
   expect song == before
 }
 
@@ -145,7 +145,7 @@ test "a sharp alone can take a stand-in's note out of its range" {
   top = Note.supplied(Section.treble.highest)
   var song = Song()
   song.call([Parts { ..score.parts_by(_ => Note.rest), treble: top }], keys.named("Ab major"))
-  song.change_key(keys.named("A major"))
+  song.move_notes(:to_key(keys.named("A major")))
   expect song.draft[0].treble is none
 }
 
@@ -155,10 +155,10 @@ test "moving a part back gives people's pitches back, whatever keys came between
 ) {
   var song = Song()
   song.resize(4)
-  song.shift_part(:tenor, shift)
-  for key in changes { song.change_key(key) }
-  song.shift_part(:tenor, if shift is :up { :down } else { :up })
-  song.change_key(keys.c_major)
+  song.move_notes(:by_octave(:tenor, shift))
+  for key in changes { song.move_notes(:to_key(key)) }
+  song.move_notes(:by_octave(:tenor, if shift is :up { :down } else { :up }))
+  song.move_notes(:to_key(keys.c_major))
   song.resize(16)
   expect song.draft.map(sketch => sketch.tenor) == score.opening_tune().map(sketch => sketch.tenor)
 }
@@ -175,10 +175,10 @@ test "a part moves as far as either end of the scale, and a move past it changes
   song.write(:bass, beat, [Note.written(too_far)])
   song.resize(4)
   before = song
-  expect song.shift_part(:bass, shift) fails :off_the_scale
+  expect song.move_notes(:by_octave(:bass, shift)) fails :off_the_scale
   expect song == before
 
-  song.shift_part(:tenor, shift)
+  song.move_notes(:by_octave(:tenor, shift))
   expect (song.draft + song.cut_beats)[beat].tenor == Note.written(end)
 }
 
@@ -187,6 +187,6 @@ test "an octave takes a stand-in's C3 to the top of the bass's range, and its C#
   chord = Parts { ..score.parts_by(_ => Note.rest), bass: Note.supplied(pitch.of(:c, 3)) }
   var song = Song()
   song.call([chord], keys.named(name))
-  song.shift_part(:bass, :up)
+  song.move_notes(:by_octave(:bass, :up))
   expect song.draft[0].bass == moved
 }
