@@ -305,40 +305,12 @@ fn change_rota(edit turns: Rota, edit outgoing: Outboxes, edit tx: Tx, change: f
 
 // ## Requests
 
-// The draft has a note for each of `marks` in this section, from beat `first` on.
-spec fn is_rewritten(
-  before: Song,
-  after: Song,
-  section: Section,
-  first: Int,
-  marks: [Mark],
-) -> Bool {
-  differs_only_in(before, after, section, first, first + marks.size)
-    and every offset, mark in marks {
-      notation.stands_for(mark, after.draft[first + offset].at(section), after.draft_key)
-    }
-}
-
-// The beats `first..end` are in the draft, and all is as it was except this section of them.
-spec fn differs_only_in(before: Song, after: Song, section: Section, first: Int, end: Int) -> Bool {
-  after.draft.size == before.draft.size
-    and 0 <= first <= end <= after.draft.size
-    and after.cut_beats == before.cut_beats
-    and after.is_called == before.is_called
-    and every beat in 0..after.draft.size {
-      every part: Section {
-        (part == section and first <= beat < end)
-          or after.draft[beat].at(part) == before.draft[beat].at(part)
-      }
-    }
-}
-
 // A refusal leaves the room as it was, since the change that it's in is dropped.
 pub fn Room.answer(edit self, edit tx: Tx, name: Name, request: Request) {
   // Only these five requests touch the song, and a new length loses nobody's notes.
   claim match request {
     :write(first, marks) if succeeds => any section: Section {
-      @company.has_seated(name, section) and is_rewritten(old @song, @song, section, first, marks)
+      @company.has_seated(name, section) and @song.has_rewritten(old @song, section, first, marks)
     }
     :clear if succeeds => any section: Section {
       @company.has_seated(name, section) and @song.has_cleared(old @song, section)
@@ -463,7 +435,7 @@ pub fn Room.answer(edit self, edit tx: Tx, name: Name, request: Request) {
 fn Room.write(edit self, edit tx: Tx, name: Name, first: Size, marks: [Mark]) {
   claim if succeeds {
     any section: Section {
-      @company.has_seated(name, section) and is_rewritten(old @song, @song, section, first, marks)
+      @company.has_seated(name, section) and @song.has_rewritten(old @song, section, first, marks)
     }
   } else {
     @song == old @song

@@ -3,6 +3,7 @@
 part moves
 
 import ./keys { Key }
+import ./notation { Mark }
 import ./pitch { Pitch, Shift }
 import ./refusal { Refusal }
 import ./score { Chord, Note, Parts, Section, Sketch }
@@ -42,46 +43,6 @@ pub type Song {
   claim every method except [advance] {
     if old @is_called { @is_called }
   }
-
-// The note or rest that a person has on this beat, whether it's in the draft or has been cut off.
-pub spec fn Song.writing_at(self, beat: Int, section: Section) -> Note? {
-  sketches = @draft + @cut_beats
-  if not (0 <= beat < sketches.size) { return none }
-  match sketches[beat].at(section) {
-    some(:written(_)) | some(:rest) => sketches[beat].at(section)
-    some(:supplied(_)) | none => none
-  }
-}
-
-// Nothing that people wrote has been added, changed or lost.
-pub spec fn Song.has_same_writing(self, before: Song) -> Bool {
-  every beat: Int {
-    every section: Section {
-      @writing_at(beat, section) == before.writing_at(beat, section)
-    }
-  }
-}
-
-// The section has no note on any beat, even one that's cut off, and all else is as it was.
-pub spec fn Song.has_cleared(self, before: Song, section: Section) -> Bool {
-  now = @draft + @cut_beats
-  was = before.draft + before.cut_beats
-  @draft.size == before.draft.size
-    and now.size == was.size
-    and @is_called == before.is_called
-    and every beat in 0..now.size {
-      every part: Section {
-        now[beat].at(part) == if part == section { none } else { was[beat].at(part) }
-      }
-    }
-}
-
-// The draft has exactly the notes of `chords`, with no gaps.
-pub spec fn is_draft_of(draft: [Sketch], chords: [Chord]) -> Bool {
-  draft.size == chords.size and every beat in 0..draft.size {
-    every section: Section { draft[beat].at(section) == chords[beat].at(section) }
-  }
-}
 
 pub fn Song.new() -> Song {
   draft = score.opening_tune()
@@ -233,4 +194,73 @@ table keeping_for(is_called: Bool, is_occupied: Bool) -> Keeping {
   true  | _     => :everything
   false | true  => :unless_clashing
   false | false => :nothing
+}
+
+// ## Terms for claims
+
+// The note or rest that a person has on this beat, whether it's in the draft or has been cut off.
+pub spec fn Song.writing_at(self, beat: Int, section: Section) -> Note? {
+  sketches = @draft + @cut_beats
+  if not (0 <= beat < sketches.size) { return none }
+  match sketches[beat].at(section) {
+    some(:written(_)) | some(:rest) => sketches[beat].at(section)
+    some(:supplied(_)) | none => none
+  }
+}
+
+// Nothing that people wrote has been added, changed or lost.
+pub spec fn Song.has_same_writing(self, before: Song) -> Bool {
+  every beat: Int {
+    every section: Section {
+      @writing_at(beat, section) == before.writing_at(beat, section)
+    }
+  }
+}
+
+// The draft has a note for each of `marks` in this section, from beat `first` on.
+pub spec fn Song.has_rewritten(
+  self,
+  before: Song,
+  section: Section,
+  first: Int,
+  marks: [Mark],
+) -> Bool {
+  @differs_only_in(before, section, first, first + marks.size) and every offset, mark in marks {
+    notation.stands_for(mark, @draft[first + offset].at(section), @draft_key)
+  }
+}
+
+// The beats `first..end` are in the draft, and all is as it was except this section of them.
+spec fn Song.differs_only_in(self, before: Song, section: Section, first: Int, end: Int) -> Bool {
+  @draft.size == before.draft.size
+    and 0 <= first <= end <= @draft.size
+    and @cut_beats == before.cut_beats
+    and @is_called == before.is_called
+    and every beat in 0..@draft.size {
+      every part: Section {
+        (part == section and first <= beat < end)
+          or @draft[beat].at(part) == before.draft[beat].at(part)
+      }
+    }
+}
+
+// The section has no note on any beat, even one that's cut off, and all else is as it was.
+pub spec fn Song.has_cleared(self, before: Song, section: Section) -> Bool {
+  now = @draft + @cut_beats
+  was = before.draft + before.cut_beats
+  @draft.size == before.draft.size
+    and now.size == was.size
+    and @is_called == before.is_called
+    and every beat in 0..now.size {
+      every part: Section {
+        now[beat].at(part) == if part == section { none } else { was[beat].at(part) }
+      }
+    }
+}
+
+// The draft has exactly the notes of `chords`, with no gaps.
+pub spec fn is_draft_of(draft: [Sketch], chords: [Chord]) -> Bool {
+  draft.size == chords.size and every beat in 0..draft.size {
+    every section: Section { draft[beat].at(section) == chords[beat].at(section) }
+  }
 }
