@@ -9,7 +9,7 @@ import ./song
 import ./songbook { Title }
 import ./taste { Liking, Quality }
 
-// What a visitor asks of the room.
+// What a visitor asks of the room, apart from changes to the song.
 pub type Request =
   | help
   | who
@@ -20,15 +20,19 @@ pub type Request =
   | listen
   | join(Section)
   | leave
+  | prefer(Quality, Liking)
+
+// A change to the draft of the next verse.
+pub type Edit =
   | write(first: Size, marks: List<Mark>)
   | clear
-  | shift_part(Shift)
-  | prefer(Quality, Liking)
-  | resize(song.Length)
+  | change_octave(Shift)
   | change_key(Key)
+  | resize(song.Length)
 
 pub type Command =
   | room(Request)
+  | draft(Edit)
   | save(verse: Int, title: Title)
   | book(first: Int?)
   | page(Int)
@@ -82,7 +86,31 @@ pub fn parse(line: [u8]) -> Command {
     ["call", word] if parse_number(word) is some(number) => :call(number)
     ["call", ..] => fail Refusal.usage("call 1")
     ["quit"] => :quit
+    words if parse_edit(words) is some(change) => :draft(change)
     words => :room(parse_request(words))
+  }
+}
+
+// Returns none if the words are some other kind of command.
+fn parse_edit(words: [Str]) -> Edit? {
+  match words {
+    ["write", word, _, ..] if parse_number(word) is some(beat) => {
+      :write(
+        beat - 1,
+        words[2..].map(mark => notation.parse_mark(mark) else fail Refusal.not_a_note),
+      )
+    }
+    ["write", ..] => fail Refusal.usage("write 5 fa sol la (which fills beats 5, 6 and 7)")
+    ["clear"] => :clear
+    ["octave", word] if Shift.from_name(word) is some(shift) => :change_octave(shift)
+    ["octave", ..] => fail Refusal.usage("octave up, or octave down")
+    ["beats", word]
+      if parse_number(word) is some(number) and song.Length.of(number) is some(beats) =>
+        :resize(beats)
+    ["beats", ..] => fail Refusal.usage("beats 24 (from {song.min_beats} to {song.max_beats})")
+    ["key", ..] if keys.from_name(words[1..].join(" ")) is some(key) => :change_key(key)
+    ["key", ..] => fail Refusal.usage("key G major, or key F# minor (up to five sharps or flats)")
+    else => none
   }
 }
 
@@ -99,24 +127,8 @@ fn parse_request(words: [Str]) -> Request {
     ["join", word] if Section.from_name(word) is some(section) => :join(section)
     ["join", ..] => fail Refusal.usage("join alto (or treble, tenor or bass)")
     ["leave"] => :leave
-    ["write", word, _, ..] if parse_number(word) is some(beat) => {
-      :write(
-        beat - 1,
-        words[2..].map(mark => notation.parse_mark(mark) else fail Refusal.not_a_note),
-      )
-    }
-    ["write", ..] => fail Refusal.usage("write 5 fa sol la (which fills beats 5, 6 and 7)")
-    ["clear"] => :clear
-    ["octave", word] if Shift.from_name(word) is some(shift) => :shift_part(shift)
-    ["octave", ..] => fail Refusal.usage("octave up, or octave down")
     ["prefer", ..] => parse_preference(words[1..])
       else fail Refusal.usage("prefer open 9, or prefer steps 2 (from 0 to 10)")
-    ["beats", word]
-      if parse_number(word) is some(number) and song.Length.of(number) is some(beats) =>
-        :resize(beats)
-    ["beats", ..] => fail Refusal.usage("beats 24 (from {song.min_beats} to {song.max_beats})")
-    ["key", ..] if keys.from_name(words[1..].join(" ")) is some(key) => :change_key(key)
-    ["key", ..] => fail Refusal.usage("key G major, or key F# minor (up to five sharps or flats)")
     else => fail Refusal.unknown_command
   }
 }

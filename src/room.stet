@@ -1,11 +1,15 @@
-// The state that all connections share. Each change tells the visitors about itself before it
+// The state that all connections share. The visitors are told of each change before it
 // commits, so they all hear of changes in the same order.
+part edits
+
 import shared_state { SharedState, Table, Tx }
-import ./commands { Request }
+import ./commands { Edit, Request }
 import ./company { Company, Name }
 import ./display
+import ./keys { Key }
 import ./notation { Mark }
 import ./outboxes { Outboxes }
+import ./pitch { Shift }
 import ./refusal { Refusal }
 import ./rota { Rota }
 import ./score { Section }
@@ -75,13 +79,26 @@ pub type Room {
   }
 
   // Coming, going and the rest leave the whole song alone.
-  claim every method except [sing_beat, answer, write, call_page] { @song == old @song }
+  claim every method except [
+    sing_beat,
+    call_page,
+    edit_draft,
+    write,
+    clear,
+    change_octave,
+    change_key,
+    resize,
+  ] { @song == old @song }
 
-  // What people wrote is changed only by a request or a call, whose own claims say how.
-  claim every method except [answer, write, call_page] { @song.has_same_writing(old @song) }
+  // What people wrote is changed only by a call or an edit, whose own claims say how.
+  claim every method except [call_page, edit_draft, write, clear, change_octave, change_key] {
+    @song.has_same_writing(old @song)
+  }
 
   // The key lasts until it's changed.
-  claim every method except [answer, call_page] { @song.draft_key == old @song.draft_key }
+  claim every method except [call_page, edit_draft, change_key] {
+    @song.draft_key == old @song.draft_key
+  }
 
 fn Room.visit_tables(edit self, edit visitor: shared_state.Visitor) {
   @past_verses.visit(edit visitor)
@@ -274,7 +291,8 @@ pub fn Room.page_to_save(self, name: Name, number: Int, title: Title) -> Page {
   Page { title, saved_by: name, chords: sung.chords, key: sung.key }
 }
 
-pub fn Room.call_page(edit self, edit tx: Tx, name: Name, number: Int, page: Page) {
+// Returns its announcement, as an edit does.
+pub fn Room.call_page(edit self, name: Name, number: Int, page: Page) -> Text {
   // The leader can always call a page, and nobody else can.
   claim succeeds == (old @rota.leader() == name)
   claim if succeeds {
@@ -288,10 +306,7 @@ pub fn Room.call_page(edit self, edit tx: Tx, name: Name, number: Int, page: Pag
 
   @check_leader(name)
   @song.call(page.chords, page.key)
-  @outboxes.tell_everyone(
-    edit tx,
-    "* {name} calls page {number}, \"{page.title}\", for the next verse.",
-  )
+  "* {name} calls page {number}, \"{page.title}\", for the next verse."
 }
 
 // Announces the new leader, if the change brings one.
@@ -307,26 +322,6 @@ fn change_rota(edit turns: Rota, edit outgoing: Outboxes, edit tx: Tx, change: f
 
 // A refusal leaves the room as it was, since the change that it's in is dropped.
 pub fn Room.answer(edit self, edit tx: Tx, name: Name, request: Request) {
-  // Only these five requests touch the song, and a new length loses nobody's notes.
-  claim match request {
-    :write(first, marks) if succeeds => any section: Section {
-      @company.has_seated(name, section) and @song.has_rewritten(old @song, section, first, marks)
-    }
-    :clear if succeeds => any section: Section {
-      @company.has_seated(name, section) and @song.has_cleared(old @song, section)
-    }
-    :shift_part(shift) if succeeds => any section: Section {
-      @company.has_seated(name, section) and @song.has_moved(old @song, :by_octave(section, shift))
-    }
-    :resize(beats) if succeeds => @song.draft.size == beats
-      and @song.has_same_writing(old @song)
-      and @song.is_called == old @song.is_called
-    :change_key(key) if succeeds => @song.has_moved(old @song, :to_key(key))
-    else => @song == old @song
-  }
-
-  claim request is :change_key(_) or @song.draft_key == old @song.draft_key
-
   // Anyone can take a seat or give it up, and nobody can be moved by someone else.
   claim @company.has_moved_only(old @company, name)
   claim match request {
@@ -344,32 +339,6 @@ pub fn Room.answer(edit self, edit tx: Tx, name: Name, request: Request) {
     :hush => false
     :listen => true
     else => (old @company).has_listener(name)
-  }
-
-  // A seated singer can always clear their part, or write rests, gaps and the key's pitches that
-  // fit.
-  claim match request {
-    :clear => succeeds == @company.is_seated(name)
-    :write(first, marks) if every mark in marks { mark is not :sung(_, _) } => succeeds
-      == (@company.is_seated(name)
-        and first + marks.size <= @song.draft.size
-        and every mark in marks { not notation.is_out_of_key(mark, @song.draft_key) })
-    else => true
-  }
-
-  // They can always move it by an octave too, so long as people's notes would stay on the scale.
-  claim if request is :shift_part(shift) {
-    succeeds == any section: Section {
-      @company.has_seated(name, section) and (old @song).can_move(:by_octave(section, shift))
-    }
-  }
-
-  // The leader can always change the length, and nobody else can.
-  claim if request is :resize(_) { succeeds == (old @rota.leader() == name) }
-
-  // The same goes for the key, so long as people's notes would stay on the scale.
-  claim if request is :change_key(key) {
-    succeeds == (old @rota.leader() == name and (old @song).can_move(:to_key(key)))
   }
 
   match request {
@@ -400,55 +369,10 @@ pub fn Room.answer(edit self, edit tx: Tx, name: Name, request: Request) {
       @outboxes.tell_everyone(edit tx, "* {name} leaves the {section.name} section.")
       change_rota(edit @rota, edit @outboxes, edit tx, turns => turns.withdraw(name))
     }
-    :write(first, marks) => @write(edit tx, name, first, marks)
-    :clear => {
-      section = @company.seat_of(name)
-      @song.clear(section)
-      @outboxes.tell_everyone(edit tx, "* {name} clears the {section.name} for the next verse.")
-    }
-    :shift_part(shift) => {
-      section = @company.seat_of(name)
-      gaps_before = @song.gaps_in(section)
-      @song.move_notes(:by_octave(section, shift))
-      part = "the next verse's {section.name}"
-      loss = display.new_gaps_text(@song.gaps_in(section) - gaps_before)
-      @outboxes.tell_everyone(edit tx, "* {name} moves {part} {shift.name} an octave.{loss}")
-    }
     :prefer(quality, liking) => {
       @company.prefer(name, quality, liking)
       outcome = display.taste_text(@company.taste())
       @outboxes.tell_everyone(edit tx, "* {name} prefers {quality.name} {liking}. {outcome}")
     }
-    :resize(beats) => {
-      @check_leader(name)
-      @song.resize(beats)
-      @outboxes.tell_everyone(edit tx, "* {name} calls for {beats} beats in the next verse.")
-    }
-    :change_key(key) => {
-      @check_leader(name)
-      @song.move_notes(:to_key(key))
-      @outboxes.tell_everyone(edit tx, "* {name} pitches the next verse in {key.name()}.")
-    }
   }
-}
-
-fn Room.write(edit self, edit tx: Tx, name: Name, first: Size, marks: [Mark]) {
-  claim if succeeds {
-    any section: Section {
-      @company.has_seated(name, section) and @song.has_rewritten(old @song, section, first, marks)
-    }
-  } else {
-    @song == old @song
-  }
-
-  section = @company.seat_of(name)
-
-  // The first syllable is placed by the note that it replaces, if there is one.
-  syllable_at = first + (marks.find_where(mark => mark is :sung(_, _)) else 0)
-  start = @song.drafted_pitch(section, syllable_at) else section.middle()
-  notes = notation.resolve(marks, start, @song.draft_key)
-  @song.write(section, first, notes)
-  place = "the next verse's {section.name}, from beat {first + 1}"
-  shown = display.notes_text(notes, @song.draft_key)
-  @outboxes.tell_everyone(edit tx, "* {name} writes {place}: {shown}")
 }

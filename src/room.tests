@@ -1,6 +1,5 @@
-import ./keys { Key }
 import ./notation { Direction }
-import ./pitch { Pitch, Shift, Syllable }
+import ./pitch { Pitch, Syllable }
 import ./score { Chord, Note, Section }
 
 type Person = ann | bo | cy
@@ -16,7 +15,7 @@ type Event =
   | write(Person, Beat, Phrase)  // with the sharps and flats that the key has
   | write_carelessly(Person, Beat, Phrase)
   | clear(Person)
-  | shift_part(Person, Shift)
+  | change_octave(Person, Shift)
   | resize(Person, Beats)
   | change_key(Person, Key)
   | save(Person, verses_ago: Beat)
@@ -91,7 +90,7 @@ fn Model.change_key(edit self, key: Key) -> Bool {
 }
 
 // Returns false, and changes nothing, if a person's note would go off the scale.
-fn Model.shift_part(edit self, section: Section, shift: Shift) -> Bool {
+fn Model.change_octave(edit self, section: Section, shift: Shift) -> Bool {
   letters = if shift is :up { 7 } else { -7 }
   var moved = self
   for beat in 0..song.max_beats {
@@ -191,6 +190,14 @@ fn Room.accepts(edit self, person: Person, request: Request) -> Bool {
   true
 }
 
+// An edit that's accepted is announced, as the server does it.
+fn Room.accepts_edit(edit self, person: Person, change: Edit) -> Bool {
+  var tx = Tx.for_test()
+  news = @edit_draft(person.name, change) catch _ { return false }
+  @outboxes.tell_everyone(edit tx, news)
+  true
+}
+
 fn sing(edit room: Room, edit model: Model, beats: Int) {
   var tx = Tx.for_test()
   for _ in 0..beats {
@@ -232,18 +239,18 @@ fn act(edit room: Room, edit model: Model, event: Event) {
     :write_carelessly(person, first, marks) => {
       fits = model.seats.has(person) and first + marks.size <= model.beats
       notes = if fits { model.meaning(model.seats[person], first, marks) } else { none }
-      expect room.accepts(person, :write(first, marks)) == (notes is not none)
+      expect room.accepts_edit(person, :write(first, marks)) == (notes is not none)
       for offset, note in notes else [] { model.put(model.seats[person], first + offset, note) }
     }
     :clear(person) => {
-      expect room.accepts(person, :clear) == model.seats.has(person)
+      expect room.accepts_edit(person, :clear) == model.seats.has(person)
       section = model.seats.get(person) else return
       for beat in 0..song.max_beats { model.put(section, beat, none) }
     }
-    :shift_part(person, shift) => {
+    :change_octave(person, shift) => {
       notes_before = model.fixed.size
-      is_allowed = model.seats.has(person) and model.shift_part(model.seats[person], shift)
-      expect room.accepts(person, :shift_part(shift)) == is_allowed
+      is_allowed = model.seats.has(person) and model.change_octave(model.seats[person], shift)
+      expect room.accepts_edit(person, :change_octave(shift)) == is_allowed
       if not is_allowed { return }
 
       // Everyone is told of each note that's been lost.
@@ -260,12 +267,12 @@ fn act(edit room: Room, edit model: Model, event: Event) {
       }
     }
     :resize(person, beats) => {
-      expect room.accepts(person, :resize(beats)) == model.leads(person)
+      expect room.accepts_edit(person, :resize(beats)) == model.leads(person)
       if model.leads(person) { model.beats = beats }
     }
     :change_key(person, key) => {
       is_allowed = model.leads(person) and model.change_key(key)
-      expect room.accepts(person, :change_key(key)) == is_allowed
+      expect room.accepts_edit(person, :change_key(key)) == is_allowed
     }
     :save(person, verses_ago) => {
       number = model.sung.size - verses_ago
@@ -280,7 +287,7 @@ fn act(edit room: Room, edit model: Model, event: Event) {
     }
     :call(person) => {
       page = model.page else return
-      room.call_page(edit tx, person.name, 1, page) catch _ {
+      _ = room.call_page(person.name, 1, page) catch _ {
         expect not model.leads(person)
         return
       }
@@ -297,9 +304,7 @@ fn act(edit room: Room, edit model: Model, event: Event) {
 
       model.put_chords(page.chords)
     }
-    // These have their own.
-    :ask(_, :join(_) | :leave | :write(_, _) | :clear | :shift_part(_)) => {}
-    :ask(_, :resize(_) | :change_key(_)) => {}
+    :ask(_, :join(_) | :leave) => {}  // These have events of their own.
     :ask(person, request) => {
       _ = room.accepts(person, request)
       if request is :hush { model.hushed.add(person) }
@@ -398,7 +403,7 @@ test "one part moves by octaves in any key, in a called page and while it's cut 
 ) {
   mover = each(Person.ann, Person.bo)
   written: List<Event> = [:call(:ann), :resize(:ann, 8), :write(mover, 3, phrase), :resize(:ann, 4)]
-  moved = shifts.flat_map(shift => [Event.shift_part(mover, shift), between])
+  moved = shifts.flat_map(shift => [Event.change_octave(mover, shift), between])
   check_against_model(written + [Event.change_key(:ann, key)] + moved)
 }
 
@@ -538,7 +543,9 @@ test "any line is understood or refused, without a panic" (
   room.answer(edit tx, "ann", :join(:bass))
   for line in [rest, concat(["{verb.name} ", rest]), concat(["{verb.name} {number} fa ", rest])] {
     {
-      if commands.parse(line) is :room(request) { room.answer(edit tx, "ann", request) }
+      command = commands.parse(line)
+      if command is :room(request) { room.answer(edit tx, "ann", request) }
+      if command is :draft(change) { _ = room.edit_draft("ann", change) }
     } catch reason {
       expect not reason.explanation().is_empty()
     }

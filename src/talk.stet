@@ -161,6 +161,10 @@ type Next = stay | go_home | shut_down
 fn carry_out(name: Name, source: u64, line: [u8]) -> Next {
   match commands.parse(line) {
     :room(request) => return change_in_turn((room, tx) => room.answer(edit tx, name, request))
+    :draft(change) => return change_in_turn((room, tx) => {
+      news = room.edit_draft(name, change)
+      room.outboxes.tell_everyone(edit tx, news)
+    })
     :save(verse, title) => save(name, source, verse, title)
     :book(first) => reply(name, database.state().listing(first))
     :page(number) => {
@@ -172,7 +176,10 @@ fn carry_out(name: Name, source: u64, line: [u8]) -> Next {
     }
     :call(number) => {
       page = database.state().page(number)
-      return change_in_turn((room, tx) => room.call_page(edit tx, name, number, page))
+      return change_in_turn((room, tx) => {
+        news = room.call_page(name, number, page)
+        room.outboxes.tell_everyone(edit tx, news)
+      })
     }
     :quit => return :go_home
   }
