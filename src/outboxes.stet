@@ -75,6 +75,6 @@ pub fn Outboxes.tell(edit self, edit tx: Tx, name: Name, message: Str) {
 }
 
 pub fn Outboxes.tell_everyone(edit self, edit tx: Tx, message: Str) {
-  @backlog.add(message.size + 1, Clock.monotonic())
+  @backlog.add(message, Clock.monotonic())
   for name in @by_name.keys() { @tell(edit tx, name, message) }
 }

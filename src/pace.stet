@@ -37,27 +37,26 @@ const max_phrase_size = 320
 // seconds more, with a burst of short ones and a full room going home at once.
 const max_backlog = 500ms
 
+// An announcement is sent with a newline after it.
+fn size_of(news: Str) -> Int { news.size + 1 }
+
 // How far the announcements have got ahead of the slowest link. Nobody's real link is measured, so
 // a visitor who stops reading slows nobody.
-pub type Backlog {
-  pub readonly total_size: Int = 0,  // of all that's ever been announced
-  clears_at: MonotonicTime = MonotonicTime.distant_past(),
-}
+pub type Backlog { clears_at: MonotonicTime = MonotonicTime.distant_past() }
 
 pub fn Backlog.new() -> Backlog { Backlog {} }
 
-pub fn Backlog.add(edit self, size: Int, now: MonotonicTime) {
-  @total_size += size
-  @clears_at = max(@clears_at, now) + 1s * size / announced_per_second
+pub fn Backlog.add(edit self, news: Str, now: MonotonicTime) {
+  @clears_at = max(@clears_at, now) + 1s * size_of(news) / announced_per_second
 }
 
-// Returns true if an announcement of this size may be made now.
-pub fn Backlog.admits(self, size: Int, now: MonotonicTime) -> Bool {
-  size <= max_short_size or @clears_at - now <= max_backlog
+// Returns true if this announcement may be made now.
+pub fn Backlog.admits(self, news: Str, now: MonotonicTime) -> Bool {
+  size_of(news) <= max_short_size or @clears_at - now <= max_backlog
 }
 
 // The longest announcements ask again less often. So a phrase, a call or a save soon gets past a
 // flood of whole parts, and yet no length is shut out.
-pub fn retry_delay_for(size: Int) -> Duration {
-  retry_delay() * if size <= max_phrase_size { 1 } else { 10 }
+pub fn retry_delay_for(news: Str) -> Duration {
+  retry_delay() * if size_of(news) <= max_phrase_size { 1 } else { 10 }
 }

@@ -3,12 +3,13 @@
 import error
 import net
 import queue
-import shared_state { Tx }
+import shared_state
 import tasks
 import server/listener
 import server/rate
 import server/rules
 import server/saved_state
+import ./announcing
 import ./commands
 import ./company { Name, max_visitors }
 import ./display
@@ -160,11 +161,8 @@ type Next = stay | go_home | shut_down
 
 fn carry_out(name: Name, source: u64, line: [u8]) -> Next {
   match commands.parse(line) {
-    :room(request) => return change_in_turn((room, tx) => room.answer(edit tx, name, request))
-    :draft(change) => return change_in_turn((room, tx) => {
-      news = room.edit_draft(name, change)
-      room.outboxes.tell_everyone(edit tx, news)
-    })
+    :room(request) => shared_state.change(Shared, (room, tx) => room.answer(edit tx, name, request))
+    :draft(change) => return edit_song(room => room.edit_draft(name, change))
     :save(verse, title) => save(name, source, verse, title)
     :book(first) => reply(name, database.state().listing(first))
     :page(number) => {
@@ -176,10 +174,7 @@ fn carry_out(name: Name, source: u64, line: [u8]) -> Next {
     }
     :call(number) => {
       page = database.state().page(number)
-      return change_in_turn((room, tx) => {
-        news = room.call_page(name, number, page)
-        room.outboxes.tell_everyone(edit tx, news)
-      })
+      return edit_song(room => room.call_page(name, number, page))
     }
     :quit => return :go_home
   }
@@ -187,38 +182,8 @@ fn carry_out(name: Name, source: u64, line: [u8]) -> Next {
   :stay
 }
 
-data MustWait { size: Int }
-
-// Makes a change when the room can take what it announces. Only making it shows how much that is,
-// so one that comes too soon is dropped, and made again later.
-fn change_in_turn(change: fn(edit Room, edit Tx) fails Refusal) -> Next {
-  loop {
-    shared_state.change(Shared, (room, tx) => {
-      before = room.outboxes.backlog
-      change(edit room, edit tx)
-      size = room.outboxes.backlog.total_size - before.total_size
-      if not before.admits(size, Clock.monotonic()) { fail MustWait { size } }
-    }) catch MustWait { size } {
-      if not wait_to_announce(size) { return :shut_down }
-      continue
-    }
-
-    return :stay
-  }
-}
-
-// Returns false if a shutdown cuts the wait short.
-fn wait_to_announce(size: Int) -> Bool {
-  while not shared_state.read(
-    Shared,
-    room => room.outboxes.backlog.admits(size, Clock.monotonic()),
-  ) {
-    if listener.is_draining() or tasks.sleep(pace.retry_delay_for(size)) is not :woke {
-      return false
-    }
-  }
-
-  true
+fn edit_song(change: fn(edit Room) -> Text fails Refusal) -> Next {
+  if announcing.change_and_announce(change) { :stay } else { :shut_down }
 }
 
 // The room hears of a page only once it's on disk. It's who led when they asked that counts, so the
@@ -245,8 +210,7 @@ fn save(name: Name, source: u64, verse: Int, title: Title) {
   }
 
   news = "* {name} saves verse {verse} as \"{title}\", on page {number} of the songbook."
-  _ = wait_to_announce(news.size + 1)  // The page is stored, so it's announced even in a shutdown.
-  shared_state.change(Shared, (room, tx) => room.outboxes.tell_everyone(edit tx, news))
+  announcing.announce(news)
 }
 
 // A reply goes through the outbox too, so it keeps its place among the room's other lines.
