@@ -1,5 +1,7 @@
 // How fast visitors' lines are acted on. Most lines are announced to the whole room, so a flood
 // that wasn't made to wait would delay everyone else's beats, and then overflow their outboxes.
+import tasks
+import server/listener
 import server/rate
 
 // One address can use at most half of the room's pace.
@@ -16,6 +18,13 @@ pub fn admit_line(source: u64) -> Bool {
 // How long to wait before asking again. If this were fixed, the same few visitors would be first
 // to ask each time, and the others would never be heard.
 pub fn retry_delay() -> Duration { 25ms + Duration.from_ms(Random.below(50)) }
+
+// Waits for a while after a line wasn't admitted. A shutdown ends the connection instead.
+pub fn pause(edit connection: listener.Connection) {
+  connection.flush()
+  if listener.is_draining() { fail listener.EndReason.draining }
+  if tasks.sleep(retry_delay()) is not :woke { fail listener.EndReason.aborted }
+}
 
 // ## Long announcements
 

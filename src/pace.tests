@@ -1,5 +1,3 @@
-import tasks
-
 // Waits to have one line acted on, as a connection does.
 pub fn wait_until_admitted(source: u64) {
   while not admit_line(source) { _ = tasks.sleep(retry_delay()) }

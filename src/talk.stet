@@ -55,7 +55,8 @@ pub fn handle_connection(edit connection: listener.Connection) {
     connection.mark_idle()
     line = connection.read_line_or(max_line_size, outboxes.signal_for(name), () => has_output(name))
       else continue
-    while must_wait(edit connection) {
+    while not pace.admit_line(connection.source()) {
+      pace.pause(edit connection)
       if not deliver(edit connection, name) { return }
     }
 
@@ -126,15 +127,6 @@ fn deliver_until(
   true
 }
 
-// Returns false if a line may be acted on now. Otherwise it pauses, and the caller asks again.
-fn must_wait(edit connection: listener.Connection) -> Bool {
-  if pace.admit_line(connection.source()) { return false }
-  connection.flush()
-  if listener.is_draining() { fail listener.EndReason.draining }
-  if tasks.sleep(pace.retry_delay()) is not :woke { fail listener.EndReason.aborted }
-  true
-}
-
 // Asks until the visitor gives a name that's free. A line that isn't a name at all ends the
 // connection, since the client may be speaking some other protocol.
 fn admit(edit connection: listener.Connection) -> Presence? {
@@ -147,7 +139,7 @@ fn admit(edit connection: listener.Connection) -> Presence? {
       return none
     }
 
-    while must_wait(edit connection) {}
+    while not pace.admit_line(connection.source()) { pace.pause(edit connection) }
     shared_state.change(Shared, (room, tx) => room.arrive(edit tx, name)) catch reason {
       connection.send("! {reason.explanation()}\n")
       continue
