@@ -9,6 +9,8 @@ import ./song
 import ./songbook { Title }
 import ./taste { Liking, Quality }
 
+pub const max_line_size = 512
+
 // What a visitor asks of the room, apart from changes to the song. None of these has a long
 // announcement, so none waits in src/announcing.stet.
 pub type Request =

@@ -1,5 +1,5 @@
 // Visitors who type as fast as they can. All of a scene's clients have one address, so floods from
-// many are in src/talk.tests, src/pace.tests, test/flood.py and test/slow_link.py.
+// many are in src/dispatch.tests, src/pace.tests, test/flood.py and test/slow_link.py.
 import tasks
 import server/scenarios { checkpoint, send_sigterm, write_bytes, write_bytes_until }
 import /src/main { with_server, with_server_on }

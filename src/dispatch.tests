@@ -1,7 +1,12 @@
-// A scene's clients all have one address. These tests leave out the sockets, and give each visitor
-// an address of their own.
+// Floods of commands. A scene's clients all have one address, so these tests leave out the sockets,
+// and give each visitor an address of their own.
 import system { FakeDisk, FakeEnv }
+import tasks
+import server/saved_state
+import ./greeting { depart }
 import ./metronome
+import ./outboxes
+import ./pace
 import ./slow_link { SlowLink }
 
 with Fs, Disk, FileInfo, FileControl = FakeDisk.new(), Env = FakeEnv.new(), Shared = room.new()
