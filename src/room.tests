@@ -25,7 +25,8 @@ type Event =
   | sing(Beat)
   | finish_verse
 
-// A plain record of what the room should hold. It's written from NOTES.md, and has no stand-ins.
+// A plain record of what the room should hold. It's written from README.md and NOTES.md, and has no
+// stand-ins.
 type Model {
   seats: Map<Person, Section> = Map(),
   hushed: Set<Person> = Set(),
