@@ -1,5 +1,5 @@
-// The state that all connections share. The visitors are told of each change before it
-// commits, so they all hear of changes in the same order.
+// The state that all connections share. The visitors are told of each change before it commits, so
+// they all hear of changes in the same order.
 part edits
 
 import shared_state { SharedState, Table, Tx }
